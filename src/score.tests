@@ -1,0 +1,25 @@
+import ./sketches { Stroke, note, performance_of }
+
+test "chords, comments and lines in any order" {
+  expect parse("\u{feff}# a tune\r\n1.5 0.25 F#4 # late\r\n\n0\t12 E3 C3").notes
+    == [note(48, 0, 12_000), note(52, 0, 12_000), note(66, 1500, 1750)]
+  expect parse("").notes.is_empty()
+  expect parse("43199.999 0.001 C4").end() == 43_200_000
+}
+
+test "a mistake is reported with its line" {
+  expect parse("0 1 C4\n0 1") fails BadLine { number: 2, mistake: :incomplete }
+  expect parse(each("x 1 C4", "-1 2 C4", "2 -1 C4", "0 0.0005 C4")) fails BadLine {
+    number: 1,
+    mistake: :bad_time,
+  }
+
+  expect parse("1 0 C4") fails BadLine { number: 1, mistake: :no_length }
+  expect parse(each("43200 0.001 C4", "50000 1 C4")) fails BadLine { number: 1, mistake: :too_late }
+  expect parse("0 1 C4 H4") fails BadLine { number: 1, mistake: :bad_key }
+}
+
+test "what's written reads back the same" (strokes: List<Stroke>) {
+  played = performance_of(strokes)
+  expect parse(write(played)).notes == played.notes
+}
