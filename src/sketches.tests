@@ -1,6 +1,8 @@
 // Small generated performances, on so few keys and so little time that their notes often meet.
 import ./keys { Pitch }
+import ./mechanism { Drag, Spring }
 import ./performance { Millis, Note, Performance }
+import ./transport { Machine }
 
 pub type FewKeys = Int where 60 <= it <= 63
 pub type Onset = Int where 0 <= it <= 80
@@ -17,4 +19,18 @@ pub fn performance_of(strokes: [Stroke]) -> Performance { Performance(notes_of(s
 
 pub fn is_down(notes: [Note], key: Int, time: Int) -> Bool {
   notes.any(held => held.key == key and held.start <= time < held.end)
+}
+
+pub type ShortStrip = Int where 0 <= it <= 40
+pub type SlowSpring = Int where 1 <= it <= 8
+pub data Build { lengths: [ShortStrip; 4], drag: Drag, spring: SlowSpring }
+
+pub fn machine_of(build: Build) -> Machine {
+  var machine = uniform(0, build.drag, build.spring)
+  for at, length in build.lengths { machine.strip_lengths[60 + at] = length }
+  machine
+}
+
+pub fn uniform(length: Millis, drag: Drag = 0, spring: Spring = 16) -> Machine {
+  Machine { strip_lengths: [length; 128], drag, spring }
 }

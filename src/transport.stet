@@ -1,0 +1,132 @@
+// Runs the whole keyboard through time.
+//
+// Between one key movement or run-out and the next, the shaft's speed is steady, so the transport
+// jumps from each to the next, and visits only the strips that the shaft is pulling. A rewinding
+// strip is silent, so where it has reached is worked out when its key is next pressed.
+
+import ./keys { Pitch, key_count }
+import ./mechanism { Drag, Speed, Spring, Strip, shaft_speed }
+import ./performance { Millis, Note, Performance }
+
+pub data Machine { strip_lengths: [Millis; key_count], drag: Drag, spring: Spring }
+
+// A key's strip, and the times of the latest note on it.
+pub data Voice { key: Pitch, strip: Strip, pressed_at: Millis = 0, released_at: Millis = 0 }
+
+// A stretch of time in which the same voices sound at a steady speed. Their strips are as they were
+// at its start.
+pub type Span {
+  pub readonly start: Millis,
+  pub readonly end: Millis,
+  pub readonly speed: Speed,
+  pub readonly voices: List<Voice>,
+} where start < end
+  // Each strip has tape for the whole span.
+  claim every voice in @voices {
+    voice.strip.position + @speed * (@end - @start) <= voice.strip.length
+  }
+
+// A note whose strip ran out while its key was still down.
+pub data Cut { note: Note, at: Millis }
+
+pub type Transport {
+  drag: Drag,
+  pub readonly spring: Spring,
+  pub readonly now: Millis = 0,
+  pub readonly voices: List<Voice>,  // One for each key.
+  engaged: List<Pitch> = [],         // The keys that are down and still have tape.
+  pub readonly cuts: List<Cut> = [],
+} where voices.size == key_count
+
+pub fn Transport.new(machine: Machine) -> Transport {
+  voices = List.filled_by(key_count, key => Voice { key, strip: Strip(machine.strip_lengths[key]) })
+  Transport { drag: machine.drag, spring: machine.spring, voices }
+}
+
+// Presses a key that's up. It comes up again by itself at `until`.
+pub fn Transport.press(edit self, key: Pitch, until: Millis) {
+  require @voices[key].released_at <= @now < until
+
+  // The note starts from wherever the spring has brought the tape since the key came up.
+  spec before = old @voices[key]
+  spec rewound = (old @spring) * mechanism.tape_per_milli * (old @now - before.released_at)
+  claim @voices[key].strip.position == max(before.strip.position - rewound, 0)
+
+  edit voice = @voices[key]
+  voice.strip.rewind(@spring, @now - voice.released_at)
+  voice.pressed_at = @now
+  voice.released_at = until
+  if voice.strip.has_run_out() { @cuts.push(voice.cut(@now)) } else { @engaged.push(key) }
+}
+
+// Moves on to `limit`, or less far if a sounding key comes up or runs out first.
+pub fn Transport.advance(edit self, limit: Millis) -> Span {
+  require @now < limit
+  claim result.start == old @now and result.end == @now and @now <= limit
+
+  start = @now
+  speed = shaft_speed(@drag, u8(@engaged.size))
+  sounding = @engaged.map(key => @voices[key])
+  @now = next_change(sounding, speed, start, limit)
+  for key in @engaged { @voices[key].strip.pull(speed, @now - start) }
+  @disengage_finished()
+  Span { start, end: @now, speed, voices: sounding }
+}
+
+fn next_change(sounding: [Voice], speed: Speed, now: Millis, limit: Millis) -> Millis {
+  claim result <= limit
+  claim every voice in sounding {
+    voice.strip.position + speed * (result - now) <= voice.strip.length
+  }
+
+  var end = limit
+  for voice in sounding {
+    end = min(min(end, voice.released_at), now + voice.strip.time_left(speed))
+  }
+
+  end
+}
+
+fn Transport.disengage_finished(edit self) {
+  for key in @engaged {
+    voice = @voices[key]
+    if voice.released_at > @now and voice.strip.has_run_out() { @cuts.push(voice.cut(@now)) }
+  }
+
+  @engaged = @engaged.filter(key => @voices[key].is_sounding(@now))
+}
+
+fn Voice.is_sounding(self, now: Millis) -> Bool { now < @released_at and not @strip.has_run_out() }
+
+fn Voice.cut(self, at: Millis) -> Cut {
+  Cut { note: Note { key: @key, start: @pressed_at, end: @released_at }, at }
+}
+
+// Passes `listen` the whole performance in order, silences too, in spans of at most `longest`.
+// Returns the notes that were cut short, in order of when they ran out and then of key.
+pub fn play<E>(
+  played: Performance,
+  machine: Machine,
+  longest: Millis,
+  listen: fn(take Span) fails E,
+) -> List<Cut> {
+  require longest > 0
+
+  var transport = Transport(machine), waiting = played.notes[..]
+  end = played.end()
+  while transport.now < end {
+    while waiting.first() is some(note) and note.start == transport.now {
+      transport.press(note.key, note.end)
+      waiting = waiting[1..]
+    }
+
+    next_press = waiting.first()?.start else end
+    listen(transport.advance(min(next_press, transport.now + longest)))
+  }
+
+  transport.cuts.sorted_by(cut => (cut.at, cut.note.key))
+}
+
+pub fn find_cuts(played: Performance, machine: Machine) -> List<Cut> {
+  play(played, machine, performance.max_millis, (take _span) => {})
+}
