@@ -3,6 +3,7 @@ import ./keys { Pitch }
 import ./mechanism { Drag, Spring }
 import ./performance { Millis, Note, Performance }
 import ./transport { Machine }
+import ./wav
 
 pub type FewKeys = Int where 60 <= it <= 63
 pub type Onset = Int where 0 <= it <= 80
@@ -33,4 +34,10 @@ pub fn machine_of(build: Build) -> Machine {
 
 pub fn uniform(length: Millis, drag: Drag = 0, spring: Spring = 16) -> Machine {
   Machine { strip_lengths: [length; 128], drag, spring }
+}
+
+pub fn wav_file(rate: wav.Rate, samples: [i16]) -> List<u8> {
+  var file = wav.header(rate, samples.size)
+  for sample in samples { file.put_le16(u16.wrap(sample)) }
+  file
 }
