@@ -1,0 +1,40 @@
+// Reads the musician's files.
+
+import io
+import ./keys
+import ./performance { Performance }
+import ./score
+import ./tapes { Tone }
+import ./wav
+
+// What's wrong with a file, in words for the musician.
+pub data BadInput { message: Text }
+
+pub fn read_performance(path: Path) -> Performance {
+  contents = io.read(path)
+  score.parse(contents) catch e { fail bad_input(path, "{e}") }
+}
+
+// Reads every WAV file in the folder. Each is named for its key, as in F#3.wav.
+pub fn read_tones(folder: Path) -> List<Tone> {
+  var tones = List<Tone>()
+  for name in io.list_names(folder) {
+    if name.starts_with(".") or not name.lower_ascii().ends_with(".wav") { continue }
+
+    path: Path = "{folder}/{name}"
+    key = keys.parse(name.cut_last('.').0)
+      else fail bad_input(path, "a tone has to be named for its key, as in C4.wav or F#3.wav")
+    if tones.any(tone => tone.key == key) {
+      fail bad_input(path, "there's already a tone for {keys.name(key)}")
+    }
+
+    contents = io.read(path)
+    recording = wav.decode(contents) catch e { fail bad_input(path, "{e}") }
+    tones.push(Tone(key, recording))
+  }
+
+  if tones.is_empty() { fail bad_input(folder, "it has no tones, such as C4.wav") }
+  tones
+}
+
+fn bad_input(path: Path, problem: Str) -> BadInput { BadInput { message: "{path}: {problem}" } }

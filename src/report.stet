@@ -1,0 +1,19 @@
+// What the commands print.
+
+import unicode
+import ./keys
+import ./performance { seconds }
+import ./transport { Cut }
+
+pub fn list_cuts(cuts: [Cut]) -> Text {
+  if cuts.is_empty() { return "No notes cut short.\n" }
+
+  var rows: List<List<Text>> = [["key", "pressed", "runs out", "released", "lost"]]
+  for cut in cuts {
+    times = [cut.note.start, cut.at, cut.note.end, cut.note.end - cut.at]
+    rows.push([keys.name(cut.note.key)] + times.map(time => seconds(time)))
+  }
+
+  "{cuts.size.with_noun("note", "notes")} cut short:\n"
+    + unicode.format_table(rows, [:left, :right, :right, :right, :right])
+}
