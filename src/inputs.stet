@@ -37,4 +37,15 @@ pub fn read_tones(folder: Path) -> List<Tone> {
   tones
 }
 
+// Fails if writing to `out` would replace an input, or add to the tones.
+pub fn protect(performance: Path, tones: Path, out: Path) {
+  if io.is_same_file(out, performance) {
+    fail bad_input(out, "the output can't be the performance")
+  }
+
+  if io.is_within(out, tones) {
+    fail bad_input(out, "the output can't be in the folder of tones")
+  }
+}
+
 fn bad_input(path: Path, problem: Str) -> BadInput { BadInput { message: "{path}: {problem}" } }

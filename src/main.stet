@@ -6,6 +6,7 @@ import system
 import ./inputs { BadInput }
 import ./keys { key_count }
 import ./mechanism { Spring }
+import ./mixer
 import ./performance { Performance }
 import ./report
 import ./tapes { Tape }
@@ -20,7 +21,13 @@ data Options {
 }
 
 type Command =
-  | cuts(performance: cli.File, tones: cli.File)  // list the notes whose strips run out
+  | render(performance: cli.File, tones: cli.File, Render)  // make a WAV file of the performance
+  | cuts(performance: cli.File, tones: cli.File)            // list the notes whose strips run out
+
+data Render {
+  out: cli.File,              // the WAV file to write
+  volume: mixer.Volume = 25,  // how loud each strip is
+}
 
 type StripSeconds = Decimal(3) where 0.001 <= it <= 43_200
 type DragPercent = Decimal(2) where 0 <= it <= 100
@@ -31,6 +38,8 @@ Options is cli.Cli {
   drag as "--drag PERCENT",
   command as "COMMAND"
 }
+
+Render is cli.Cli { out as "-o --out", volume as "--volume PERCENT" }
 
 // A performance, and the keyboard that it's played on.
 data Session { played: Performance, tapes: List<Tape>, machine: Machine }
@@ -48,8 +57,23 @@ fn load(options: Options, performance: cli.File, tones: cli.File) -> Session {
   Session { played, tapes: dubbed, machine }
 }
 
+fn render(session: Session, settings: Render) {
+  var summary = ""
+  io.save_or_print(settings.out.path(), add => {
+    rendered = mixer.render(session.played, session.machine, session.tapes, settings.volume, add)
+    summary = report.list_cuts(rendered.cuts)
+      + report.clipping(settings.volume, rendered.highest_clean_volume)
+  })
+
+  io.print_error(summary.trim_end())
+}
+
 fn run(options: Options) {
   match options.command {
+    :render(performance, tones, settings) => {
+      inputs.protect(performance.path(), tones.path(), settings.out.path())
+      render(load(options, performance, tones), settings)
+    }
     :cuts(performance, tones) => {
       session = load(options, performance, tones)
       io.write_stdout(report.list_cuts(transport.find_cuts(session.played, session.machine)))

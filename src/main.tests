@@ -1,6 +1,9 @@
 // These tests run the real main on a simulated machine.
-import server/scenarios { CommandResult, run_command, write_file }
+import server/scenarios {
+  CommandResult, check_all_or_nothing, read_file, read_file_bytes, run_command, write_file,
+}
 import ./sketches { wav_file }
+import ./wav
 
 // Each key of a C major triad has a steady tone that lasts one second.
 fn with_tool(scene: fn()) {
@@ -70,4 +73,36 @@ test "a tone that can't be used is named" with scenarios {
     expect run_command("cuts chord.txt c") == refusal("c/Db4.WAV: there's already a tone for C#4")
     expect run_command("cuts chord.txt d") == refusal("d/C4.wav: it isn't a WAV file")
   })
+}
+
+test "render writes the sound, and says if it clips" with scenarios {
+  with_tool(() => {
+    expect run_command("render short.txt tones -o out.wav")
+      == CommandResult { stderr: "No notes cut short.\n" }
+    sound = wav.decode(read_file_bytes("out.wav") else panic("it wasn't written"))
+    expect sound.rate == 48_000 and sound.samples.size == 30 * 48
+    expect sound.samples[5 * 48] == 0 and sound.samples[20 * 48] == 5000
+
+    write_file("loud.txt", "0 0.02 C4 E4")
+    expect run_command("render loud.txt tones -o out.wav --volume 82").stderr
+      == "No notes cut short.\nThe sound is clipped. It wouldn't be with --volume 81.\n"
+    expect run_command("render loud.txt tones -o out.wav --volume 81").stderr
+      == "No notes cut short.\n"
+  })
+}
+
+test "an input is never overwritten" with scenarios {
+  command = "render"
+  with_tool(() => {
+    expect run_command("{command} short.txt tones -o tones/../short.txt")
+      == refusal("tones/../short.txt: the output can't be the performance")
+    expect run_command("{command} short.txt tones -o tones/C4.wav")
+      == refusal("tones/C4.wav: the output can't be in the folder of tones")
+    expect read_file("short.txt") == "0.01 0.02 C4\n"
+    expect read_file_bytes("tones/C4.wav") == read_file_bytes("tones/E4.wav")
+  })
+}
+
+test "whatever fails, the sound is written whole or not at all" with scenarios {
+  with_tool(() => check_all_or_nothing("render short.txt tones -o out.wav"))
 }

@@ -17,3 +17,9 @@ pub fn list_cuts(cuts: [Cut]) -> Text {
   "{cuts.size.with_noun("note", "notes")} cut short:\n"
     + unicode.format_table(rows, [:left, :right, :right, :right, :right])
 }
+
+pub fn clipping(volume: Int, highest_clean: Int) -> Text {
+  if volume <= highest_clean { return "" }
+  if highest_clean == 0 { return "The sound is clipped. It needs quieter tones.\n" }
+  "The sound is clipped. It wouldn't be with --volume {highest_clean}.\n"
+}

@@ -24,6 +24,10 @@ python3 "$examples/make_tones.py" tones
 expect_exit 0 "$PROGRAM" cuts "$examples/hymn.txt" tones
 expect_text out '4 notes cut short'
 
+expect_exit 0 "$PROGRAM" render "$examples/hymn.txt" tones -o hymn.wav
+expect_text err '4 notes cut short'
+"$PROGRAM" render "$examples/hymn.txt" tones -o /dev/stdout 2> err | cmp - hymn.wav
+
 expect_exit 1 "$PROGRAM" cuts missing tones
 expect_text err 'no such file or folder'
 

@@ -1,0 +1,129 @@
+// Turns the strips' motion into sound, using only integers.
+
+import parallel
+import cpu/simd
+import ./keys
+import ./mechanism { Distance, Speed, tape_per_milli }
+import ./performance { Performance }
+import ./tapes { Tape, fraction_bits }
+import ./transport { Cut, Machine, Span, Voice }
+import ./wav
+
+const frames_per_milli = 48
+const loudest = 32_767
+
+// A strip fades in and out over this long, or starting and stopping in mid-wave would click.
+const fade_millis = 4
+
+// A fade changes the gain by one in each frame. All 128 strips at this gain still fit in an i32.
+const full_gain = fade_millis * frames_per_milli
+claim keys.key_count * 32_768 * full_gain < 1 << 31
+
+// Spans are short enough for their mix to stay in the fastest cache, and are shared among the cores
+// a batch at a time, so a long performance takes no more memory than a short one.
+const span_millis = 100
+const spans_per_batch = 256
+
+// How loud one strip is in the output, as a percentage of its tone.
+pub type Volume = Int where 1 <= it <= 100
+
+type Fade = Int where 0 <= it <= fade_millis
+
+// A fixed-point place among a tone's samples, and how far it moves from one frame to the next.
+type Place = Int where it >= 0
+type Step = Int where 0 <= it < 1 << 48
+
+// Adds a millisecond of one strip to the mix.
+inline fn add_milli(pairs: [u32], first: Place, step: Step, from: Fade, to: Fade, edit mix: [i32]) {
+  require mix.size == frames_per_milli, pairs.size < 1 << 31
+  require first < (pairs.size << fraction_bits) - (frames_per_milli - 1) * step
+
+  for frame in 0..frames_per_milli {
+    place = first + frame * step
+    gain = i32(from * frames_per_milli) + i32(to - from) * i32(frame)
+
+    // This never wraps (see `full_gain`), and a check here would stop the loop being vectorized.
+    mix[frame] +%= interpolate(pairs[place >> fraction_bits], u32.wrap(place)) * gain
+  }
+}
+
+// The level that's `fraction` / 2^32 of the way from a pair's first sample to its second, rounded.
+inline fn interpolate(pair: u32, fraction: u32) -> i32 {
+  here = i32.wrap(pair <<% 16) >> 16
+  next = i32.wrap(pair) >> 16
+  here + (((next - here) * i32(fraction >> 17) + (1 << 14)) >> 15)
+}
+
+// How far the voice has faded in, at a time when its strip is at this position.
+inline fn fade(voice: Voice, time: Int, position: Distance) -> Fade {
+  to_key_movement = min(time - voice.pressed_at, voice.released_at - time)
+  to_end_of_tape = (voice.strip.length - position) / tape_per_milli
+  min(min(to_key_movement, to_end_of_tape), fade_millis)
+}
+
+simd fn add_voice(voice: Voice, tape: Tape, start: Int, speed: Speed, edit mix: [i32]) {
+  simd.enable_gathers()
+  step = speed * tape.density / frames_per_milli
+  var position = voice.strip.position, from = fade(voice, start, position)
+  for milli in 0..mix.size / frames_per_milli {
+    to = fade(voice, start + milli + 1, position + speed)
+    edit frames = mix[milli * frames_per_milli..(milli + 1) * frames_per_milli]
+    add_milli(tape.pairs, position * tape.density, step, from, to, edit frames)
+    position += speed
+    from = to
+  }
+}
+
+// `peak` is the highest level that the samples would reach at a volume of 100, if nothing clipped.
+data Sound { bytes: List<u8>, peak: Int }
+
+simd fn encode(mix: [i32], volume: Volume) -> Sound {
+  var bytes = List.filled(2 * mix.size, u8(0)), peak = u32(0)
+  for frame, total in mix {
+    level = total / full_gain
+    peak = max(peak, level.abs())
+    bytes.store_le16(2 * frame, u16.wrap((level * i32(volume) / 100).clamp(-loudest, loudest)))
+  }
+
+  Sound { bytes, peak }
+}
+
+fn mix_span(span: Span, dubbed: [Tape], volume: Volume) -> Sound {
+  var mix = List.filled((span.end - span.start) * frames_per_milli, i32(0))
+  for voice in span.voices {
+    add_voice(voice, dubbed[voice.key], span.start, span.speed, edit mix)
+  }
+
+  encode(mix, volume)
+}
+
+// Above `highest_clean_volume`, the sound clips.
+pub data Rendered { cuts: List<Cut>, highest_clean_volume: Int }
+
+// Passes `write` a WAV file of the performance, a piece at a time.
+pub fn render<E>(
+  played: Performance,
+  machine: Machine,
+  dubbed: [Tape],
+  volume: Volume,
+  write: fn([u8]) fails E,
+) -> Rendered {
+  end = played.end()
+  write(wav.header(1000 * frames_per_milli, end * frames_per_milli))
+
+  var batch = List<Span>(), peak = 1
+  cuts = transport.play(played, machine, span_millis, (take span) => {
+    is_last = span.end == end
+    batch.push(span)
+    if batch.size < spans_per_batch and not is_last { return }
+
+    for sound in parallel.map(batch, part => mix_span(part, dubbed, volume)) {
+      write(sound.bytes)
+      peak = max(peak, sound.peak)
+    }
+
+    batch.clear()
+  })
+
+  Rendered { cuts, highest_clean_volume: loudest * 100 / peak }
+}
