@@ -18,7 +18,7 @@ spec fn is_held_through(notes: [Note], time: Int) -> Bool {
 }
 
 pub type Revision {
-  original: ProofOnly<List<Note>>,
+  pub readonly original: ProofOnly<List<Note>>,
   pub readonly notes: List<Note>,
   pub readonly lifts: List<Lift> = [],
 }

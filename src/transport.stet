@@ -59,6 +59,14 @@ pub fn Transport.press(edit self, key: Pitch, until: Millis) {
   if voice.strip.has_run_out() { @cuts.push(voice.cut(@now)) } else { @engaged.push(key) }
 }
 
+// Releases a key sooner than `press` was told.
+pub fn Transport.release(edit self, key: Pitch) {
+  require @voices[key].pressed_at < @now < @voices[key].released_at
+
+  @voices[key].released_at = @now
+  @engaged.retain(other => other != key)
+}
+
 // Moves on to `limit`, or less far if a sounding key comes up or runs out first.
 pub fn Transport.advance(edit self, limit: Millis) -> Span {
   require @now < limit

@@ -1,0 +1,35 @@
+// What the planner needs to know about notes that haven't been played yet.
+
+import ./keys { Pitch }
+import ./performance { Millis, Note }
+
+// Of the notes up to one that starts at `start`: the key and the end of the one that ends last, and
+// the last end on any other key.
+data Leaders { start: Millis = 0, key: Pitch = 0, end: Millis = 0, other_end: Millis = 0 }
+
+// Says how long a key will have others down beside it.
+pub type Company { leaders: List<Leaders> }
+
+// Notes that last less than `shortest` don't count. The notes have to be in order of start.
+pub fn Company.new(notes: [Note], shortest: Int) -> Company {
+  var leaders = List<Leaders>(), best = Leaders {}
+  for note in notes {
+    if note.end - note.start < shortest { continue }
+
+    if note.key != best.key {
+      best.other_end = max(best.other_end, min(best.end, note.end))
+    }
+
+    if note.end > best.end { (best.key, best.end) = (note.key, note.end) }
+    leaders.push(Leaders { ..best, start: note.start })
+  }
+
+  Company { leaders }
+}
+
+// The last end of a note on another key that starts before `time`.
+pub fn Company.lasts_until(self, key: Pitch, time: Int) -> Millis {
+  started = @leaders.partition_point(leaders => leaders.start < time)
+  best = @leaders[..started].last() else return 0
+  if best.key == key { best.other_end } else { best.end }
+}

@@ -1,0 +1,175 @@
+// Proposes staggered releases, so that long chords can go on.
+//
+// The planner plays the performance on a transport of its own. At each event it finds the keys
+// that will need more tape, and the latest time at which each could be lifted. It gives them turns,
+// working back from the last, and lifts a key when its turn comes. Lifting late wins back the most
+// tape, so it needs the fewest lifts.
+//
+// It looks ahead as if the shaft ran at full speed, so drag can only leave it tape to spare.
+
+import ./lookahead { Company }
+import ./mechanism { tape_per_milli }
+import ./performance { Millis, Performance, max_millis }
+import ./revision { Revision }
+import ./transport { Machine, Transport }
+
+// How quick the player is: the shortest time that a suggestion has a key up or down, and the
+// shortest between two suggested releases.
+pub type Pace = Int where 1 <= it <= max_millis
+
+// Notes are named by their indexes in the revision.
+type Planner {
+  pace: Pace,
+  company: Company,
+  transport: Transport,
+  revision: Revision,
+  down: List<Size> = [],
+  lifted: List<Lifted> = [],
+  next_release: Int = 0,  // No key is lifted before this.
+  turn_ends: Int = 0,     // Before this, a key is lifted only if it can't wait.
+}
+
+// A key that's up: the note that it will come back with, and the one that sounds until then.
+data Lifted { rest: Size, anchor: Size }
+
+// A note that will run out unless it's lifted. `turn` is how long the next lift should wait for it.
+data Need { note: Size, earliest: Int, latest: Int, turn: Int }
+
+pub fn stagger(played: Performance, machine: Machine, pace: Pace) -> Revision {
+  // So all that's claimed of a Revision holds between the suggestions and this performance.
+  claim result.original == played.notes
+
+  if transport.find_cuts(played, machine).is_empty() { return Revision(played) }
+
+  var planner = Planner {
+    pace,
+    company: Company(played.notes, pace + 2),  // An anchor overlaps a lift at both ends.
+    transport: Transport(machine),
+    revision: Revision(played),
+  }
+
+  for index, note in played.notes {
+    planner.play_until(note.start)
+    planner.press(index)
+  }
+
+  planner.play_until(played.end())
+  planner.revision
+}
+
+fn Planner.press(edit self, index: Size) {
+  note = @revision.notes[index]
+  @transport.press(note.key, note.end)
+  @down.push(index)
+}
+
+fn Planner.play_until(edit self, end: Millis) {
+  claim @revision.original == old @revision.original
+
+  while @transport.now < end {
+    var stop = min(@lift_if_due(), end)
+    for lifted in @lifted { stop = min(stop, @revision.notes[lifted.rest].start) }
+    now = @transport.advance(stop).end
+
+    @down.retain(index => @revision.notes[index].end > now)
+    while @lifted.find_where(lifted => @revision.notes[lifted.rest].start == now) is some(at) {
+      @press(@lifted.remove(at).rest)
+    }
+  }
+}
+
+// Lifts the first key whose turn has come and that has an anchor. Returns when to look again.
+fn Planner.lift_if_due(edit self) -> Int {
+  claim @revision.original == old @revision.original
+
+  now = @transport.now
+  needs = @down.filter_map(index => @need(index)).sorted_by(need => need.latest)
+  var look_again = max_millis
+  for at, due in @turn_times(needs) {
+    if due > now {
+      look_again = min(look_again, due)
+    } else if @try_lift(needs[at]) {
+      return @next_release
+    }
+  }
+
+  // A key that has just gone down can be an anchor from the next millisecond.
+  if @down.any(index => @revision.notes[index].start == now) { now + 1 } else { look_again }
+}
+
+// When to lift each key, so that its turn is over before the next one's has to begin.
+fn Planner.turn_times(self, needs: [Need]) -> List<Int> {
+  var times = List.filled(needs.size, 0), next_turn = Int.max_value()
+  for at, need in reverse needs {
+    next_turn = min(need.latest, next_turn - need.turn)
+    soonest = max(max(need.earliest, @next_release), min(@turn_ends, need.latest))
+    times[at] = max(next_turn, soonest)
+  }
+
+  times
+}
+
+fn Planner.need(self, index: Size) -> Need? {
+  note = @revision.notes[index]
+  strip = @transport.voices[note.key].strip
+  now = @transport.now
+  earliest = max(now, note.start + @pace)
+  last_press = note.end - @pace
+  if @shortfall(index) <= 0 or earliest + @pace > last_press { return none }
+
+  // The key has to be back down before the last of the others comes up, if there's time for that.
+  runs_out = now + strip.time_left()
+  alone_at = @company.lasts_until(note.key, min(runs_out, last_press - @pace))
+  back_by = if earliest + @pace < alone_at { min(alone_at - 1, last_press) } else { last_press }
+
+  // A lift that ends at `back_by` also keeps the tape from being played in the meantime.
+  used = strip.position.ceil_div(tape_per_milli)
+  until_home = (used + back_by - now).ceil_div(@transport.spring + 1)
+  latest = min(runs_out, back_by - @gap(index, until_home))
+
+  // Lifts overlap only if there are too many keys to take whole turns within one strip's length.
+  whole_turn = @gap(index, (used + latest - now).ceil_div(@transport.spring)) + @pace
+  share = strip.length / tape_per_milli / @down.size
+  Need { note: index, earliest, latest, turn: max(min(whole_turn, share), @pace) }
+}
+
+// How many milliseconds of tape the note lacks.
+fn Planner.shortfall(self, index: Size) -> Int {
+  note = @revision.notes[index]
+  note.end - @transport.now - @transport.voices[note.key].strip.time_left()
+}
+
+// How long a key should be up: until it has enough tape, or until its tape is home.
+fn Planner.gap(self, index: Size, until_home: Int) -> Int {
+  until_enough = @shortfall(index).ceil_div(@transport.spring + 1)
+  max(min(until_enough, until_home), @pace)
+}
+
+// Returns false if the key is another's anchor, or no other can sound through the shortest lift.
+fn Planner.try_lift(edit self, need: Need) -> Bool {
+  claim @revision.original == old @revision.original
+
+  if @lifted.any(lifted => lifted.anchor == need.note) { return false }
+
+  now = @transport.now
+  note = @revision.notes[need.note]
+  others = @down.filter(index => index != need.note and @revision.notes[index].start < now)
+  anchor = others.max_by(index => @sounds_until(index)) else return false
+
+  position = @transport.voices[note.key].strip.position
+  gap = @gap(need.note, position.ceil_div(tape_per_milli * @transport.spring))
+  press = min(now + gap, min(@sounds_until(anchor) - 1, note.end - @pace))
+  if press < now + @pace { return false }
+
+  @revision.lift(need.note, anchor, now, press)
+  @transport.release(note.key)
+  @lifted.push(Lifted { rest: @revision.notes.size - 1, anchor })
+  @next_release = now + @pace
+  @turn_ends = min(now + need.turn, press + @pace)
+  true
+}
+
+fn Planner.sounds_until(self, index: Size) -> Int {
+  note = @revision.notes[index]
+  min(note.end, @transport.now + @transport.voices[note.key].strip.time_left())
+}

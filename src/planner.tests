@@ -1,0 +1,104 @@
+import ./model
+import ./performance { Note }
+import ./revision { Lift }
+import ./sketches { Build, Stroke, is_down, machine_of, note, performance_of, uniform }
+
+fn lifts_for(notes: List<Note>, machine: Machine = uniform(8000)) -> List<Lift> {
+  stagger(Performance(notes), machine, 50).lifts
+}
+
+fn cuts_left(notes: List<Note>, machine: Machine = uniform(8000)) -> Int {
+  revised = Performance(stagger(Performance(notes), machine, 50).notes)
+  transport.find_cuts(revised, machine).size
+}
+
+fn chord(size: Size, start: Millis, end: Millis) -> List<Note> {
+  List.filled_by(size, key => note(key, start, end))
+}
+
+test "two keys take turns, as late and as briefly as they can" {
+  // Each lacks 3,400 ms, and a millisecond up is worth 17.
+  expect lifts_for(chord(2, 0, 11_400)) == [
+    Lift { key: 0, release: 7750, press: 7950, anchor: 1 },
+    Lift { key: 1, release: 8000, press: 8200, anchor: 0 },
+  ]
+}
+
+test "nothing is suggested if no note is cut, even if that's thanks to drag" {
+  expect lifts_for(chord(3, 0, 8000)) == []
+  expect lifts_for(chord(3, 0, 9000), uniform(8000, drag: 1000)) == []
+  expect lifts_for([]) == []
+}
+
+test "a note by itself is never lifted" {
+  expect lifts_for([note(60, 0, 20_000), note(64, 20_000, 40_000)]) == []
+}
+
+test "a note that will be left alone is lifted while it still has company" {
+  notes: List<Note> = [note(60, 0, 11_400), note(64, 0, 5000)]
+  expect lifts_for(notes) == [Lift { key: 60, release: 4799, press: 4999, anchor: 64 }]
+  expect cuts_left(notes) == 0
+}
+
+test "a note that has run out comes back once it has company" {
+  expect lifts_for([note(60, 0, 13_401), note(64, 10_000, 12_000)])
+    == [Lift { key: 60, release: 10_001, press: 10_201, anchor: 64 }]
+}
+
+test "a drone goes on under a tune, whether that's joined up or detached" {
+  length = each(120, 250)
+  tune = List.filled_by(160, at => note(72 + at % 5, 250 * at, 250 * at + length))
+  expect cuts_left(tune + [note(48, 0, 40_000)]) == 0
+}
+
+test "a chord goes on for as long as it's held" {
+  machine = uniform(8000, drag: each(0, 20), spring: each(2, 16))
+  expect cuts_left(chord(each(2, 3, 10), 0, each(8001, 8200, 16_500, 60_000)), machine) == 0
+}
+
+test "a chord goes on although its strips have different lengths" {
+  var machine = uniform(8000, drag: 20)
+  for key, length in [1500, 8000, 3100, 5000] { machine.strip_lengths[key] = length }
+  expect cuts_left(chord(4, 0, 60_000), machine) == 0
+}
+
+test "an anchor isn't lifted while another key relies on it" {
+  played = Performance([note(61, 1, 6), note(60, 2, 5), note(62, 0, 5)])
+  lifts = stagger(played, machine_of(Build { lengths: [3, 4, 2, 0], drag: 0, spring: 1 }), 1).lifts
+  expect lifts == [Lift { key: 62, release: 2, press: 4, anchor: 61 }]
+}
+
+type QuickPace = Int where 1 <= it <= 4
+
+test "suggestions keep the music, and can be played" (
+  strokes: List<Stroke>,
+  build: Build,
+  pace: QuickPace,
+) {
+  played = performance_of(strokes)
+  machine = machine_of(build)
+  suggested = stagger(played, machine, pace)
+  lifts = suggested.lifts
+  revised = Performance(suggested.notes).notes
+  expect revised == suggested.notes.sorted_by(part => (part.start, part.key))
+
+  for key in 60..=63 {
+    for time in 0..140 {
+      is_lifted = lifts.any(lift => lift.key == key and lift.release <= time < lift.press)
+      expect is_down(revised, key, time) == (is_down(played.notes, key, time) and not is_lifted)
+    }
+  }
+
+  readings = model.run(revised, machine).readings
+  for at, lift in lifts {
+    expect lift.press - lift.release >= pace
+    expect at == 0 or lift.release - lifts[at - 1].release >= pace
+
+    // The anchor isn't merely down: it's heard until the lifted key is back.
+    expect readings.count(
+      heard => heard.key == lift.anchor and lift.release <= heard.time < lift.press
+    ) == lift.press - lift.release
+  }
+
+  expect revised.all(part => part.end - part.start >= pace or played.notes.has(part))
+}
