@@ -8,28 +8,36 @@ import ./keys { key_count }
 import ./mechanism { Spring }
 import ./mixer
 import ./performance { Performance }
+import ./planner
 import ./report
+import ./score
 import ./tapes { Tape }
 import ./transport { Machine }
 
 // Plays a keyboard that has a strip of tape under every key.
 data Options {
-  strip: StripSeconds = 8,  // the most tape that a key has
+  strip: Seconds = 8,       // the most tape that a key has
   spring: Spring = 16,      // how many times faster a strip rewinds than it plays
   drag: DragPercent = 0.2,  // how much each extra strip slows the shaft
   command: Command,
 }
 
 type Command =
-  | render(performance: cli.File, tones: cli.File, Render)  // make a WAV file of the performance
-  | cuts(performance: cli.File, tones: cli.File)            // list the notes whose strips run out
+  | render(performance: cli.File, tones: cli.File, Render)    // make a WAV file of the performance
+  | cuts(performance: cli.File, tones: cli.File)              // list the notes whose strips run out
+  | stagger(performance: cli.File, tones: cli.File, Stagger)  // suggest releases for long chords
 
 data Render {
   out: cli.File,              // the WAV file to write
   volume: mixer.Volume = 25,  // how loud each strip is
 }
 
-type StripSeconds = Decimal(3) where 0.001 <= it <= 43_200
+data Stagger {
+  out: cli.File?,        // also write a score that has the suggestions in it
+  pace: Seconds = 0.05,  // the least time between the movements that it suggests
+}
+
+type Seconds = Decimal(3) where 0.001 <= it <= 43_200
 type DragPercent = Decimal(2) where 0 <= it <= 100
 
 Options is cli.Cli {
@@ -40,6 +48,7 @@ Options is cli.Cli {
 }
 
 Render is cli.Cli { out as "-o --out", volume as "--volume PERCENT" }
+Stagger is cli.Cli { out as "-o --out", pace as "--pace SECONDS" }
 
 // A performance, and the keyboard that it's played on.
 data Session { played: Performance, tapes: List<Tape>, machine: Machine }
@@ -68,6 +77,17 @@ fn render(session: Session, settings: Render) {
   io.print_error(summary.trim_end())
 }
 
+fn stagger(session: Session, settings: Stagger) {
+  suggested = planner.stagger(session.played, session.machine, settings.pace.units)
+  revised = Performance(suggested.notes)
+  if settings.out is some(out) {
+    io.save_or_print(out.path(), add => add(score.write(revised)))
+  }
+
+  still_cut = transport.find_cuts(revised, session.machine)
+  io.write_stdout("{report.list_lifts(suggested.lifts)}\n{report.list_cuts(still_cut)}")
+}
+
 fn run(options: Options) {
   match options.command {
     :render(performance, tones, settings) => {
@@ -77,6 +97,10 @@ fn run(options: Options) {
     :cuts(performance, tones) => {
       session = load(options, performance, tones)
       io.write_stdout(report.list_cuts(transport.find_cuts(session.played, session.machine)))
+    }
+    :stagger(performance, tones, settings) => {
+      if settings.out is some(out) { inputs.protect(performance.path(), tones.path(), out.path()) }
+      stagger(load(options, performance, tones), settings)
     }
   }
 }

@@ -92,7 +92,7 @@ test "render writes the sound, and says if it clips" with scenarios {
 }
 
 test "an input is never overwritten" with scenarios {
-  command = "render"
+  command = each("render", "stagger")
   with_tool(() => {
     expect run_command("{command} short.txt tones -o tones/../short.txt")
       == refusal("tones/../short.txt: the output can't be the performance")
@@ -105,4 +105,39 @@ test "an input is never overwritten" with scenarios {
 
 test "whatever fails, the sound is written whole or not at all" with scenarios {
   with_tool(() => check_all_or_nothing("render short.txt tones -o out.wav"))
+}
+
+test "stagger prints its suggestions, and writes a score that isn't cut" with scenarios {
+  with_tool(() => {
+    stdout = """
+      3 releases suggested:
+      key  release  press again  keep holding
+      C4     0.800        0.850  E4
+      E4     0.900        0.950  C4
+      G4     1.000        1.050  C4
+
+      No notes cut short.
+
+      """
+    expect run_command("stagger chord.txt tones --drag 0 -o new.txt") == CommandResult { stdout }
+    expect run_command("cuts new.txt tones --drag 0").stdout == "No notes cut short.\n"
+    expect read_file("new.txt") == """
+      # start length key
+      0.000 0.800 C4
+      0.000 0.900 E4
+      0.000 1.000 G4
+      0.850 0.650 C4
+      0.950 0.550 E4
+      1.050 0.450 G4
+
+      """
+  })
+}
+
+test "stagger lists what it couldn't save" with scenarios {
+  with_tool(() => {
+    write_file("alone.txt", "0 2 C4")
+    expect run_command("stagger alone.txt tones").stdout
+      .starts_with("No releases to suggest.\n\n1 note cut short:\n")
+  })
 }

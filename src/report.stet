@@ -3,6 +3,7 @@
 import unicode
 import ./keys
 import ./performance { seconds }
+import ./revision { Lift }
 import ./transport { Cut }
 
 pub fn list_cuts(cuts: [Cut]) -> Text {
@@ -16,6 +17,23 @@ pub fn list_cuts(cuts: [Cut]) -> Text {
 
   "{cuts.size.with_noun("note", "notes")} cut short:\n"
     + unicode.format_table(rows, [:left, :right, :right, :right, :right])
+}
+
+pub fn list_lifts(lifts: [Lift]) -> Text {
+  if lifts.is_empty() { return "No releases to suggest.\n" }
+
+  var rows: List<List<Text>> = [["key", "release", "press again", "keep holding"]]
+  for lift in lifts {
+    rows.push([
+      keys.name(lift.key),
+      seconds(lift.release),
+      seconds(lift.press),
+      keys.name(lift.anchor),
+    ])
+  }
+
+  "{lifts.size.with_noun("release", "releases")} suggested:\n"
+    + unicode.format_table(rows, [:left, :right, :right, :left])
 }
 
 pub fn clipping(volume: Int, highest_clean: Int) -> Text {

@@ -28,6 +28,10 @@ expect_exit 0 "$PROGRAM" render "$examples/hymn.txt" tones -o hymn.wav
 expect_text err '4 notes cut short'
 "$PROGRAM" render "$examples/hymn.txt" tones -o /dev/stdout 2> err | cmp - hymn.wav
 
+expect_exit 0 "$PROGRAM" stagger "$examples/hymn.txt" tones -o staggered.txt
+expect_exit 0 "$PROGRAM" render staggered.txt tones -o hymn.wav
+expect_text err 'No notes cut short'
+
 expect_exit 1 "$PROGRAM" cuts missing tones
 expect_text err 'no such file or folder'
 
