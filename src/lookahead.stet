@@ -1,7 +1,8 @@
 // What the planner needs to know about notes that haven't been played yet.
 
-import ./keys { Pitch }
+import ./keys { Pitch, key_count }
 import ./performance { Millis, Note }
+import ./transport { Machine }
 
 // Of the notes up to one that starts at `start`: the key and the end of the one that ends last, and
 // the last end on any other key.
@@ -32,4 +33,23 @@ pub fn Company.lasts_until(self, key: Pitch, time: Int) -> Millis {
   started = @leaders.partition_point(leaders => leaders.start < time)
   best = @leaders[..started].last() else return 0
   if best.key == key { best.other_end } else { best.end }
+}
+
+// For each note, how many milliseconds of tape it should leave for the next notes on its key,
+// because they come too soon for the spring. A quarter of a strip is the most that's kept, which
+// gives a long note time to wait for a lift of its own.
+pub fn reserves(notes: [Note], machine: Machine) -> List<Int> {
+  var reserved = List.filled(notes.size, 0)
+  var following: [Size?; key_count] = [none; key_count]
+  for index, note in reverse notes {
+    if following[note.key] is some(at) {
+      next = notes[at]
+      wanted = min(next.end - next.start + reserved[at], machine.strip_lengths[note.key] / 4)
+      reserved[index] = max(wanted - (next.start - note.end) * machine.spring, 0)
+    }
+
+    following[note.key] = index
+  }
+
+  reserved
 }

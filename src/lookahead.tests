@@ -1,6 +1,6 @@
-import ./sketches { FewKeys, Hold, Stroke, performance_of }
+import ./sketches { FewKeys, Hold, Stroke, note, performance_of, uniform }
 
-test "company matches a search of every note" (
+test "company matches a search of every held" (
   strokes: List<Stroke>,
   key: FewKeys,
   shortest: Hold,
@@ -9,8 +9,20 @@ test "company matches a search of every note" (
   company = Company(notes, shortest)
   for time in 0..=81 {
     others = notes.filter(
-      note => note.key != key and note.start < time and note.end - note.start >= shortest
+      held => held.key != key and held.start < time and held.end - held.start >= shortest
     )
-    expect company.lasts_until(key, time) == (others.map(note => note.end).max() else 0)
+    expect company.lasts_until(key, time) == (others.map(held => held.end).max() else 0)
   }
+}
+
+test "a note leaves tape for those that follow it too soon" {
+  notes = [
+    note(60, 0, 100),
+    note(60, 100, 200),
+    note(60, 210, 700),
+    note(60, 2000, 2100),
+    note(64, 2050, 2060),
+    note(60, 2100, 9000),
+  ]
+  expect reserves(notes, uniform(8000)) == [430, 330, 0, 2000, 0, 0]
 }

@@ -7,6 +7,7 @@
 //
 // It looks ahead as if the shaft ran at full speed, so drag can only leave it tape to spare.
 
+import ./keys { key_count }
 import ./lookahead { Company }
 import ./mechanism { tape_per_milli }
 import ./performance { Millis, Performance, max_millis }
@@ -25,14 +26,15 @@ type Planner {
   revision: Revision,
   down: List<Size> = [],
   lifted: List<Lifted> = [],
+  reserved: [Int; key_count] = [0; key_count],  // The tape that each key's note should end with.
   next_release: Int = 0,  // No key is lifted before this.
-  turn_ends: Int = 0,     // Before this, a key is lifted only if it can't wait.
+  turn_ends: Int = 0,  // Before this, a key is lifted only if it can't wait.
 }
 
 // A key that's up: the note that it will come back with, and the one that sounds until then.
 data Lifted { rest: Size, anchor: Size }
 
-// A note that will run out unless it's lifted. `turn` is how long the next lift should wait for it.
+// A note that needs to be lifted. `turn` is how long the next lift should wait for it.
 data Need { note: Size, earliest: Int, latest: Int, turn: Int }
 
 pub fn stagger(played: Performance, machine: Machine, pace: Pace) -> Revision {
@@ -48,9 +50,11 @@ pub fn stagger(played: Performance, machine: Machine, pace: Pace) -> Revision {
     revision: Revision(played),
   }
 
+  reserves = lookahead.reserves(played.notes, machine)
   for index, note in played.notes {
     planner.play_until(note.start)
     planner.press(index)
+    planner.reserved[note.key] = reserves[index]
   }
 
   planner.play_until(played.end())
@@ -89,6 +93,7 @@ fn Planner.lift_if_due(edit self) -> Int {
     if due > now {
       look_again = min(look_again, due)
     } else if @try_lift(needs[at]) {
+      @make_room_for(needs[at + 1..])
       return @next_release
     }
   }
@@ -107,6 +112,14 @@ fn Planner.turn_times(self, needs: [Need]) -> List<Int> {
   }
 
   times
+}
+
+// If the keys that are waiting haven't time for whole turns, shortens this one to an equal share.
+fn Planner.make_room_for(edit self, waiting: [Need]) {
+  now = @transport.now
+  for ahead, need in waiting {
+    @turn_ends = min(@turn_ends, now + (need.latest - now) / (ahead + 1))
+  }
 }
 
 fn Planner.need(self, index: Size) -> Need? {
@@ -136,7 +149,8 @@ fn Planner.need(self, index: Size) -> Need? {
 // How many milliseconds of tape the note lacks.
 fn Planner.shortfall(self, index: Size) -> Int {
   note = @revision.notes[index]
-  note.end - @transport.now - @transport.voices[note.key].strip.time_left()
+  wanted = note.end - @transport.now + @reserved[note.key]
+  wanted - @transport.voices[note.key].strip.time_left()
 }
 
 // How long a key should be up: until it has enough tape, or until its tape is home.

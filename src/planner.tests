@@ -62,6 +62,13 @@ test "a chord goes on although its strips have different lengths" {
   expect cuts_left(chord(4, 0, 60_000), machine) == 0
 }
 
+test "a chord goes on when it's struck again with no time to rewind" {
+  size = each(2, 3, 10)
+  bar = each(1000, 4000, 8000, 11_000)
+  notes = List.filled_by(33_000 / bar, at => chord(size, at * bar, (at + 1) * bar)).join([])
+  expect cuts_left(notes, uniform(8000, drag: 20)) == 0
+}
+
 test "an anchor isn't lifted while another key relies on it" {
   played = Performance([note(61, 1, 6), note(60, 2, 5), note(62, 0, 5)])
   lifts = stagger(played, machine_of(Build { lengths: [3, 4, 2, 0], drag: 0, spring: 1 }), 1).lifts
