@@ -2,6 +2,7 @@
 
 import io
 import ./keys
+import ./midi
 import ./performance { Performance }
 import ./score
 import ./tapes { Tone }
@@ -12,7 +13,11 @@ pub data BadInput { message: Text }
 
 pub fn read_performance(path: Path) -> Performance {
   contents = io.read(path)
-  score.parse(contents) catch e { fail bad_input(path, "{e}") }
+  {
+    if midi.is_midi(contents) { midi.parse(contents) } else { score.parse(contents) }
+  } catch e {
+    fail bad_input(path, "{e}")
+  }
 }
 
 // Reads every WAV file in the folder. Each is named for its key, as in F#3.wav.

@@ -2,7 +2,7 @@
 import server/scenarios {
   CommandResult, check_all_or_nothing, read_file, read_file_bytes, run_command, write_file,
 }
-import ./sketches { wav_file }
+import ./sketches { midi_file, wav_file }
 import ./wav
 
 // Each key of a C major triad has a steady tone that lasts one second.
@@ -139,5 +139,14 @@ test "stagger lists what it couldn't save" with scenarios {
     write_file("alone.txt", "0 2 C4")
     expect run_command("stagger alone.txt tones").stdout
       .starts_with("No releases to suggest.\n\n1 note cut short:\n")
+  })
+}
+
+test "a MIDI file plays like the same score" with scenarios {
+  with_tool(() => {
+    write_file("chord.mid", midi_file(["00 903c40  00 4040  00 4340  822c ff2f00"]))
+    write_file("bad.mid", "MThd")
+    expect run_command("cuts chord.mid tones") == run_command("cuts chord.txt tones")
+    expect run_command("cuts bad.mid tones") == refusal("bad.mid: the MIDI file is incomplete")
   })
 }

@@ -1,4 +1,6 @@
-// Small generated performances, on so few keys and so little time that their notes often meet.
+// Inputs for the tests. Generated performances have so few keys and so little time that their notes
+// often meet.
+import codec
 import ./keys { Pitch }
 import ./mechanism { Drag, Spring }
 import ./performance { Millis, Note, Performance }
@@ -39,5 +41,16 @@ pub fn uniform(length: Millis, drag: Drag = 0, spring: Spring = 16) -> Machine {
 pub fn wav_file(rate: wav.Rate, samples: [i16]) -> List<u8> {
   var file = wav.header(rate, samples.size)
   for sample in samples { file.put_le16(u16.wrap(sample)) }
+  file
+}
+
+// Each track is in hex. A beat has 100 ticks, so a tick is 5 ms until the tempo changes.
+pub fn midi_file(tracks: [Str]) -> List<u8> {
+  var file = concat(["MThd", [0, 0, 0, 6, 0, 1, 0, u8(tracks.size), 0, 100]])
+  for track in tracks {
+    body = codec.from_hex(track.replace(" ", "")) else panic("that isn't hex")
+    file += concat(["MTrk", u32(body.size).be_bytes(), body])
+  }
+
   file
 }

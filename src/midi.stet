@@ -1,0 +1,184 @@
+// Reads a performance from a Standard MIDI File. Only notes and tempos matter to this keyboard.
+
+must only panic explicitly
+
+import cursor { Cursor }
+import ./keys { Pitch }
+import ./performance { Millis, Note, Performance }
+
+pub table Unreadable | message: Str {
+  truncated          | "the MIDI file is incomplete"
+  damaged            | "the MIDI file is damaged"
+  unsupported        | "only MIDI files of format 0 or 1 that are timed in beats can be read"
+  too_late           | "a performance can't be longer than 12 hours"
+}
+
+pub Unreadable is Shown {
+  fn text(self) -> Text { @message }
+}
+
+// Channel 10, whose numbers are drums and not pitches.
+const percussion = 9
+
+// `end` is none if nothing has ended the note yet.
+data TickNote { key: Pitch, start: Size, end: Size? = none }
+data Tempo { tick: Size, micros_per_beat: u32 }
+data Track { notes: List<TickNote> = [], tempos: List<Tempo> = [], end: Size = 0 }
+
+type Event =
+  | on(channel: u8, key: Pitch)
+  | off(channel: u8, key: Pitch)
+  | tempo(u32)
+  | end_of_track
+  | other
+
+pub fn is_midi(file: [u8]) -> Bool { file.starts_with("MThd") }
+
+pub fn parse(file: [u8]) -> Performance fails Unreadable {
+  (ticks_per_beat, tracks) = read_chunks(file) catch cursor.Error(_) { fail Unreadable.truncated }
+  tempo_map = TempoMap(ticks_per_beat, tracks.flat_map(track => track.tempos))
+  var notes = List<Note>()
+  for track in tracks {
+    for note in track.notes {
+      start = tempo_map.millis(note.start)
+
+      // However brief a note is, its pitch is kept.
+      end = Millis.of(max(tempo_map.millis(note.end else track.end), start + 1)) else fail :too_late
+      notes.push(Note { key: note.key, start, end })
+    }
+  }
+
+  Performance(notes)
+}
+
+type TicksPerBeat = Int where 1 <= it < 0x8000
+
+fn read_chunks(file: [u8]) -> (TicksPerBeat, List<Track>) {
+  var reader = cursor.new(file)
+  _ = reader.bytes(4)
+  var header = cursor.new(reader.bytes(reader.be32()))
+  if header.be16() > 1 { fail Unreadable.unsupported }
+  track_count = header.be16()
+  ticks_per_beat = TicksPerBeat.of(header.be16()) else fail Unreadable.unsupported
+
+  var tracks = List<Track>()
+  while tracks.size < track_count {
+    name = reader.bytes(4)
+    body = reader.bytes(reader.be32())
+    if name == "MTrk".bytes { tracks.push(read_track(body)) }
+  }
+
+  (ticks_per_beat, tracks)
+}
+
+fn read_track(body: [u8]) -> Track {
+  var reader = cursor.new(body), track = Track {}, running_status = u8(0)
+  var unreleased = Map<(u8, Pitch), List<TickNote>>()
+  while not reader.is_at_end() {
+    track.end = Size.of(track.end + read_number(edit reader)) else fail Unreadable.too_late
+    now = track.end
+    match read_event(edit reader, edit running_status) {
+      :on(channel, key) => {
+        // Some files strike a key twice and release it once, which mustn't leave it stuck.
+        edit held = unreleased.get_or_insert((channel, key), [])
+        if edit held.last() is some(earlier) { earlier.end = now }
+        held.push(TickNote { key, start: now })
+      }
+      :off(channel, key) => if unreleased.get_or_insert((channel, key), []).pop() is some(note) {
+        track.notes.push(TickNote { ..note, end: now })
+      }
+      :tempo(micros_per_beat) => track.tempos.push(Tempo { tick: now, micros_per_beat })
+      :end_of_track => break
+      :other => {}
+    }
+  }
+
+  for _, held in unreleased { track.notes.extend(held) }
+  track
+}
+
+// A channel's event may leave out its status byte if it's the same as the last one's.
+fn read_event(edit reader: Cursor, edit running_status: u8) -> Event {
+  var status = running_status
+  if (reader.rest.first() else fail Unreadable.truncated) >= 0x80 { status = reader.u8() }
+  match status {
+    0x80..=0xef => {
+      running_status = status
+      read_channel_event(edit reader, status >> 4, status & 0xf)
+    }
+    0xf0 | 0xf7 => {
+      _ = reader.bytes(read_number(edit reader))  // System exclusive
+      :other
+    }
+    0xff => read_meta_event(edit reader)
+    else => fail Unreadable.damaged
+  }
+}
+
+fn read_channel_event(edit reader: Cursor, kind: u8, channel: u8) -> Event {
+  first = reader.u8()
+
+  // A program or a pressure has one byte.
+  second = if kind is 0xc | 0xd { u8(0) } else { reader.u8() }
+  if first >= 0x80 or second >= 0x80 { fail Unreadable.damaged }
+  if channel == percussion { return :other }
+
+  match kind {
+    0x9 if second > 0 => :on(channel, first)
+    0x8 | 0x9 => :off(channel, first)
+    else => :other
+  }
+}
+
+fn read_meta_event(edit reader: Cursor) -> Event {
+  kind = reader.u8()
+  match (kind, reader.bytes(read_number(edit reader))) {
+    (0x2f, _) => :end_of_track
+    (0x51, [high, middle, low]) => :tempo((u32(high) << 16) | (u32(middle) << 8) | u32(low))
+    (0x51, _) => fail Unreadable.damaged
+    else => :other
+  }
+}
+
+// Up to four bytes of seven bits each, highest first. All but the last have their top bit set.
+fn read_number(edit reader: Cursor) -> u32 {
+  var number = u32(0)
+  for _ in 0..4 {
+    byte = reader.u8()
+    number = number * 0x80 + byte % 0x80
+    if byte < 0x80 { return number }
+  }
+
+  fail Unreadable.damaged
+}
+
+// `elapsed` is the time of the change in microseconds, multiplied by the ticks in a beat. That's
+// exact, so rounding doesn't build up over many changes.
+data TimedTempo { tempo: Tempo, elapsed: Size }
+
+fn TimedTempo.elapsed_at(self, tick: Size) -> Size fails Unreadable {
+  since = i128(tick - @tempo.tick) * @tempo.micros_per_beat
+  Size.of(since + @elapsed) else fail :too_late
+}
+
+// MIDI plays at 120 beats a minute until it's told otherwise.
+const opening_tempo = TimedTempo { tempo: Tempo { tick: 0, micros_per_beat: 500_000 }, elapsed: 0 }
+
+type TempoMap { ticks_per_beat: TicksPerBeat, changes: List<TimedTempo> }
+
+fn TempoMap.new(ticks_per_beat: TicksPerBeat, tempos: [Tempo]) -> TempoMap fails Unreadable {
+  var changes = List<TimedTempo>(), current = opening_tempo
+  for tempo in tempos.sorted_by(change => change.tick) {
+    current = TimedTempo { tempo, elapsed: current.elapsed_at(tempo.tick) }
+    changes.push(current)
+  }
+
+  TempoMap { ticks_per_beat, changes }
+}
+
+// The millisecond that's nearest to a tick.
+fn TempoMap.millis(self, tick: Size) -> Millis fails Unreadable {
+  past = @changes[..@changes.partition_point(change => change.tempo.tick <= tick)]
+  elapsed = (past.last() else opening_tempo).elapsed_at(tick)
+  Millis.of((elapsed / @ticks_per_beat + 500) / 1000) else fail :too_late
+}

@@ -1,0 +1,36 @@
+import ./sketches { midi_file, note }
+
+fn notes_in(tracks: [Str]) -> List<Note> { parse(midi_file(tracks)).notes }
+
+test "running status, both kinds of release, and events that don't matter" {
+  track = "00 ff0302 6869  00 c005  00 f0027ef7  00 903c40  02 4040  08 3c00  00 b0407f  8100 804000  00 ff2f00"
+  expect notes_in([track]) == [note(60, 0, 50), note(64, 10, 690)]
+}
+
+test "a change of tempo in one track applies to the others" {
+  // After one beat of half a second, each lasts a second.
+  expect notes_in(["00 903c40  8148 3c00", "64 ff5103 0f4240"]) == [note(60, 0, 1500)]
+}
+
+test "a key that's struck twice is neither stuck nor released early" {
+  expect notes_in(["00 903c40  0a 3c40  0a 3c00  64 ff2f00"])
+    == [note(60, 0, 50), note(60, 50, 100)]
+  expect notes_in(["00 903c40  0a 3c40  00 3c00  0a 3c00"]) == [note(60, 0, 50), note(60, 50, 100)]
+}
+
+test "drums, stray releases, instant notes and notes that never end" {
+  expect notes_in(["00 992440  00 803c00  02 903e40  00 3e00  00 4040  08 ff2f00"])
+    == [note(62, 10, 11), note(64, 10, 50)]
+}
+
+test "a file that can't be used says why" {
+  expect notes_in([
+    each("00 3c40", "00 90ff40", "8080808000 903c40", "00 ff5101 00"),
+  ]) fails :damaged
+  expect notes_in(["ffffff7f 903c40"]) fails :too_late
+
+  var file = midi_file(["00 903c40"])
+  for size in 0..file.size { expect parse(file[..size]) fails :truncated }
+  file[each(9, 12)] = 0xe7
+  expect parse(file) fails :unsupported
+}
