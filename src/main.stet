@@ -4,7 +4,6 @@ import cli
 import io
 import system
 import ./inputs { BadInput }
-import ./keys { key_count }
 import ./mechanism { Spring }
 import ./mixer
 import ./performance { Performance }
@@ -56,13 +55,7 @@ data Session { played: Performance, tapes: List<Tape>, machine: Machine }
 fn load(options: Options, performance: cli.File, tones: cli.File) -> Session {
   played = inputs.read_performance(performance.path())
   dubbed = tapes.dub_all(inputs.read_tones(tones.path()), options.strip.units)
-  var machine = Machine {
-    strip_lengths: [0; key_count],
-    drag: options.drag.units,
-    spring: options.spring,
-  }
-
-  for key, tape in dubbed { machine.strip_lengths[key] = tape.length }
+  machine = Machine(dubbed, options.drag.units, options.spring)
   Session { played, tapes: dubbed, machine }
 }
 

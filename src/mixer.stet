@@ -29,29 +29,68 @@ pub type Volume = Int where 1 <= it <= 100
 
 type Fade = Int where 0 <= it <= fade_millis
 
-// A fixed-point place among a tone's samples, and how far it moves from one frame to the next.
-type Place = Int where it >= 0
-type Step = Int where 0 <= it < 1 << 48
+// A fixed-point number of samples, in halves that each fit a 32-bit vector lane. The fraction
+// leaves room to add up a millisecond's steps before they're carried.
+data Place { whole: u32, fraction: Fraction }
 
-// Adds a millisecond of one strip to the mix.
-inline fn add_milli(pairs: [u32], first: Place, step: Step, from: Fade, to: Fade, edit mix: [i32]) {
-  require mix.size == frames_per_milli, pairs.size < 1 << 31
-  require first < (pairs.size << fraction_bits) - (frames_per_milli - 1) * step
+const lane_fraction_bits = 24
 
-  for frame in 0..frames_per_milli {
-    place = first + frame * step
-    gain = i32(from * frames_per_milli) + i32(to - from) * i32(frame)
+type Fraction = u32 where it < 1 << lane_fraction_bits
 
-    // This never wraps (see `full_gain`), and a check here would stop the loop being vectorized.
-    mix[frame] +%= interpolate(pairs[place >> fraction_bits], u32.wrap(place)) * gain
+inline fn Place.new(fixed_point: Int) -> Place {
+  Place {
+    whole: u32(fixed_point >> fraction_bits),
+    fraction: u32.wrap(fixed_point) >> (fraction_bits - lane_fraction_bits),
   }
 }
 
-// The level that's `fraction` / 2^32 of the way from a pair's first sample to its second, rounded.
-inline fn interpolate(pair: u32, fraction: u32) -> i32 {
+const lanes = 16
+
+// Adds a millisecond of one strip to the mix, starting `offset` past the first of the pairs.
+inline fn add_milli(
+  pairs: [u32],
+  offset: Fraction,
+  step: Place,
+  from: Fade,
+  to: Fade,
+  edit mix: [i32],
+) {
+  require mix.size == frames_per_milli, step.whole < 1 << 16
+  require stepped(offset, step, frames_per_milli - 1).whole < pairs.size
+
+  for row in 0..frames_per_milli / lanes {
+    // Written as separate loops, these become one gather instruction.
+    var indexes = [u32(0); lanes], loaded = [u32(0); lanes]
+    for lane in 0..lanes {
+      indexes[lane] = stepped(offset, step, u32(row * lanes + lane)).whole
+    }
+
+    for lane in 0..lanes { loaded[lane] = pairs[indexes[lane]] }
+
+    for lane in 0..lanes {
+      frame = row * lanes + lane
+      level = interpolate(loaded[lane], stepped(offset, step, u32(frame)).fraction)
+      gain = i32(from * frames_per_milli) + i32(to - from) * i32(frame)
+
+      // This never wraps (see `full_gain`), and a check would add half to the rendering time.
+      mix[frame] +%= level * gain
+    }
+  }
+}
+
+inline fn stepped(offset: Fraction, step: Place, frames: u32) -> Place {
+  fractions = offset + frames * step.fraction
+  Place {
+    whole: frames * step.whole + (fractions >> lane_fraction_bits),
+    fraction: fractions % (1 << lane_fraction_bits),
+  }
+}
+
+// The level that's part of the way from a pair's first sample to its second, rounded.
+inline fn interpolate(pair: u32, part: Fraction) -> i32 {
   here = i32.wrap(pair <<% 16) >> 16
   next = i32.wrap(pair) >> 16
-  here + (((next - here) * i32(fraction >> 17) + (1 << 14)) >> 15)
+  here + (((next - here) * i32(part >> (lane_fraction_bits - 15)) + (1 << 14)) >> 15)
 }
 
 // How far the voice has faded in, at a time when its strip is at this position.
@@ -63,12 +102,13 @@ inline fn fade(voice: Voice, time: Int, position: Distance) -> Fade {
 
 simd fn add_voice(voice: Voice, tape: Tape, start: Int, speed: Speed, edit mix: [i32]) {
   simd.enable_gathers()
-  step = speed * tape.density / frames_per_milli
+  step = Place(speed * tape.density / frames_per_milli)
   var position = voice.strip.position, from = fade(voice, start, position)
   for milli in 0..mix.size / frames_per_milli {
     to = fade(voice, start + milli + 1, position + speed)
     edit frames = mix[milli * frames_per_milli..(milli + 1) * frames_per_milli]
-    add_milli(tape.pairs, position * tape.density, step, from, to, edit frames)
+    first = Place(position * tape.density)
+    add_milli(tape.pairs[first.whole..], first.fraction, step, from, to, edit frames)
     position += speed
     from = to
   }

@@ -1,3 +1,5 @@
+import ./keys { Pitch }
+import ./mechanism { Drag }
 import ./model
 import ./performance { Note }
 import ./sketches { Build, Stroke, note, performance_of, uniform }
@@ -58,6 +60,27 @@ test "no span is lost or moved between batches" {
   expect samples == List.filled_by(count * 144, frame => samples[frame % 144])
 }
 
+test "any tone can be played to its end on any key" (
+  recorded: Pitch,
+  key: Pitch,
+  rate: wav.Rate,
+  size: u8,
+  drag: Drag,
+) {
+  tone = Recording { rate, samples: List.filled(Int(size) * 8 + 1, i16(100)) }
+  dubbed = tapes.dub_all([Tone(recorded, tone)], 10)
+  notes: List<Note> = [note(key, 0, 21), note(recorded, 0, 21)]
+  samples = listen(notes, Machine(dubbed, drag, 1), dubbed).samples
+  expect samples.all(level => 0 <= level <= 200) and samples[20 * 48..].all(level => level == 0)
+}
+
+test "the longest step fits a lane" {
+  tone = Recording { rate: 1_000_000, samples: List.filled(3_100_000, i16(192)) }
+  dubbed = tapes.dub_all([Tone(0, tone)], 10)
+  samples = listen([note(127, 0, 3)], Machine(dubbed, 0, 1), dubbed).samples
+  expect samples == List.filled_by(3 * 48, frame => max(min(frame, 96 - frame), 0))
+}
+
 // The sound of a tone that was recorded on middle C, worked out a frame at a time in floats.
 fn plain_sound(played: Performance, machine: Machine, tone: Recording) -> List<F64> {
   var sound = List.filled(played.end() * 48, 0.0)
@@ -86,14 +109,15 @@ fn plain_sound(played: Performance, machine: Machine, tone: Recording) -> List<F
 fn between(from: F64, to: F64, part: F64) -> F64 { from + (to - from) * part }
 
 test "fixed point matches floating point" (strokes: List<Stroke>, build: Build, volume: Volume) {
+  // A frame moves less than a sample at the first rate, and several at the second.
+  rate = each(11_025, 176_400)
   tone = Recording {
-    rate: 11_025,
-    samples: List.filled_by(300, at => i16((at * at) % 4001 - 2000)),
+    rate,
+    samples: List.filled_by(300 * rate / 11_025, at => i16((at * at) % 4001 - 2000)),
   }
 
   dubbed = tapes.dub_all([Tone(60, tone)], build.lengths[0])
-  var machine = uniform(0, build.drag, build.spring)
-  for key, tape in dubbed { machine.strip_lengths[key] = tape.length }
+  machine = Machine(dubbed, build.drag, build.spring)
 
   played = performance_of(strokes)
   samples = listen(played.notes, machine, dubbed, volume).samples

@@ -7,8 +7,17 @@
 import ./keys { Pitch, key_count }
 import ./mechanism { Drag, Speed, Spring, Strip, shaft_speed }
 import ./performance { Millis, Note, Performance }
+import ./tapes { Tape }
 
 pub data Machine { strip_lengths: [Millis; key_count], drag: Drag, spring: Spring }
+
+pub fn Machine.new(dubbed: [Tape], drag: Drag, spring: Spring) -> Machine {
+  require dubbed.size == key_count
+
+  var machine = Machine { strip_lengths: [0; key_count], drag, spring }
+  for key, tape in dubbed { machine.strip_lengths[key] = tape.length }
+  machine
+}
 
 // A key's strip, and the times of the latest note on it.
 pub data Voice { key: Pitch, strip: Strip, pressed_at: Millis = 0, released_at: Millis = 0 }
