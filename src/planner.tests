@@ -109,3 +109,16 @@ test "suggestions keep the music, and can be played" (
 
   expect revised.all(part => part.end - part.start >= pace or played.notes.has(part))
 }
+
+test "without drag, suggestions never cut a note that had enough tape" (
+  strokes: List<Stroke>,
+  build: Build,
+  pace: QuickPace,
+) {
+  played = performance_of(strokes)
+  machine = machine_of(Build { ..build, drag: 0 })
+  cut_before = model.run(played.notes, machine).cuts
+  for cut in model.run(stagger(played, machine, pace).notes, machine).cuts {
+    expect cut_before.any(was => was.note.key == cut.note.key and was.at <= cut.at < was.note.end)
+  }
+}
