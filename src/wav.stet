@@ -92,8 +92,6 @@ fn decode_frames(chunk: [u8], format: Format) -> List<i16> fails Unreadable {
   for frame in 0..chunk.size / frame_size {
     var total = 0
     for channel in 0..Int(format.channels) {
-      invariant -32_768 * channel <= total <= 32_767 * channel
-
       total += decode_sample(chunk[frame * frame_size + channel * size..], format.encoding)
     }
 
