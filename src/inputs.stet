@@ -13,11 +13,11 @@ pub data BadInput { message: Text }
 
 pub fn read_performance(path: Path) -> Performance {
   contents = io.read(path)
-  {
-    if midi.is_midi(contents) { midi.parse(contents) } else { score.parse(contents) }
-  } catch e {
-    fail bad_input(path, "{e}")
-  }
+  parse_performance(contents) catch e { fail bad_input(path, "{e}") }
+}
+
+fn parse_performance(contents: [u8]) -> Performance {
+  if midi.is_midi(contents) { midi.parse(contents) } else { score.parse(contents) }
 }
 
 // Reads every WAV file in the folder. Each is named for its key, as in F#3.wav.

@@ -1,6 +1,6 @@
 // Reads a performance from a Standard MIDI File. Only notes and tempos matter to this keyboard.
 
-must only panic explicitly
+must not panic
 
 import cursor { Cursor }
 import ./keys { Pitch }

@@ -23,7 +23,7 @@ pub fn Performance.new(take written: List<Note>) -> Performance {
     var end = note.end
     if latest[note.key] is some(at) and notes[at].end > note.start {
       end = max(end, notes[at].end)
-      if notes[at].start == note.start {
+      if notes[at].start >= note.start {  // They start together, so they're one note.
         notes[at].end = end
         continue
       }

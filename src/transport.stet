@@ -60,6 +60,7 @@ pub fn Transport.press(edit self, key: Pitch, until: Millis) {
   spec before = old @voices[key]
   spec rewound = (old @spring) * mechanism.tape_per_milli * (old @now - before.released_at)
   claim @voices[key].strip.position == max(before.strip.position - rewound, 0)
+  claim @voices[key].pressed_at == old @now and @voices[key].released_at == until
 
   edit voice = @voices[key]
   voice.strip.rewind(@spring, @now - voice.released_at)
