@@ -20,6 +20,7 @@ SPEC.md is a short brief, so these were decided without the owner.
 - A key that's struck while it's down is released and pressed at that instant, with no time to rewind, and stays down until the later of the two notes ends. Two that start together are one note.
 - The shaft changes speed at once, a spring pulls at a steady speed, and rewinding is silent.
 - A strip fades in over 4 ms, and out over the 4 ms before it's released or runs out.
+- A strip has the samples that come before its end. After the last of them there's silence, even if the tone goes on.
 - Of two tones that are equally near a key, the higher is used. Tones are mixed to one 16-bit channel. Interpolation is linear, with no filter, so a tone that's moved far up can alias.
 - In the folder of tones, hidden files and those that don't end in .wav are passed over. A WAV file that isn't named for a key, a second one for a key, or a link that leads out of the folder is refused. So is an output in that folder.
 - MIDI velocities, pedals, other controllers and the drum channel are ignored, and the other channels share one keyboard. A note lasts at least 1 ms, and one that's never released ends with its track.

@@ -46,7 +46,8 @@ inline fn Place.new(fixed_point: Int) -> Place {
 
 const lanes = 16
 
-// Adds a millisecond of one strip to the mix, starting `offset` past the first of the pairs.
+// Adds a millisecond of one strip to the mix, starting `offset` past the first of the pairs. They
+// go on to the end of the strip, and no further.
 inline fn add_milli(
   pairs: [u32],
   offset: Fraction,
@@ -58,6 +59,7 @@ inline fn add_milli(
   require mix.size == frames_per_milli, step.whole < 1 << 16
   require stepped(offset, step, frames_per_milli - 1).whole < pairs.size
 
+  last = u32(pairs.size - 1)
   for row in 0..frames_per_milli / lanes {
     // Written as separate loops, these become one gather instruction.
     var indexes = [u32(0); lanes], loaded = [u32(0); lanes]
@@ -66,6 +68,11 @@ inline fn add_milli(
     }
 
     for lane in 0..lanes { loaded[lane] = pairs[indexes[lane]] }
+
+    // After the strip's last sample there's silence, even if its tone goes on.
+    for lane in 0..lanes {
+      if indexes[lane] == last { loaded[lane] &= 0xffff }
+    }
 
     for lane in 0..lanes {
       frame = row * lanes + lane
@@ -102,13 +109,14 @@ inline fn fade(voice: Voice, time: Int, position: Distance) -> Fade {
 
 simd fn add_voice(voice: Voice, tape: Tape, start: Int, speed: Speed, edit mix: [i32]) {
   simd.enable_gathers()
+  pairs = tape.pairs_on_strip()
   step = Place(speed * tape.density / frames_per_milli)
   var position = voice.strip.position, from = fade(voice, start, position)
   for milli in 0..mix.size / frames_per_milli {
     to = fade(voice, start + milli + 1, position + speed)
     edit frames = mix[milli * frames_per_milli..(milli + 1) * frames_per_milli]
     first = Place(position * tape.density)
-    add_milli(tape.pairs[first.whole..], first.fraction, step, from, to, edit frames)
+    add_milli(pairs[first.whole..], first.fraction, step, from, to, edit frames)
     position += speed
     from = to
   }

@@ -42,6 +42,20 @@ test "a strip fades out as it ends, and nothing beyond its end is heard" {
   expect samples == List.filled_by(40 * 48, frame => min(frame, 19 * 48 - frame).clamp(0, 192))
 }
 
+test "a slowed tone isn't heard from just beyond a shortened strip" {
+  // Four octaves down, each sample lasts 16 ms, so the strip ends before the sixth.
+  tone = Recording { rate: 1000, samples: List.filled(5, i16(0)) + List.filled(5, i16(30_000)) }
+  dubbed = tapes.dub_all([Tone(60, tone)], each(65, 79, 80))
+  expect listen([note(12, 0, 100)], Machine(dubbed, 0, 1), dubbed).samples.all(level => level == 0)
+}
+
+test "the strip's last sample is heard" {
+  tone = Recording { rate: 1000, samples: List.filled(4, i16(0)) + List.filled(5, i16(30_000)) }
+  dubbed = tapes.dub_all([Tone(60, tone)], 80)
+  samples = listen([note(12, 0, 100)], Machine(dubbed, 0, 1), dubbed).samples
+  expect samples[64 * 48] == 30_000 and samples[72 * 48] == 15_000
+}
+
 test "every key at full scale clips, and doesn't wrap round" {
   level = each(i16(32_767), i16(-32_768))
   heard = listen(
@@ -87,7 +101,9 @@ fn plain_sound(played: Performance, machine: Machine, tone: Recording) -> List<F
   for reading in model.run(played.notes, machine).readings {
     held = played.notes.last_where(n => n.key == reading.key and n.start <= reading.time)
       else panic("a key is down")
-    samples_per_milli = F64(tone.rate) / 1000.0 * F64(2).pow(F64(reading.key - 60) / 12.0)
+    samples_per_second = F64(tone.rate) * F64(2).pow(F64(reading.key - 60) / 12.0)
+    samples_per_milli = samples_per_second / 1000.0
+    strip_samples = samples_per_second * F64(machine.strip_lengths[held.key]) / 1000.0
     gains = [0, 1].map(edge => {
       time = reading.time + edge
       tape_left = machine.strip_lengths[held.key] * 65_536 - reading.position - edge * reading.speed
@@ -98,7 +114,8 @@ fn plain_sound(played: Performance, machine: Machine, tone: Recording) -> List<F
       part = F64(frame) / 48.0
       place = (F64(reading.position) + part * F64(reading.speed)) / 65_536.0 * samples_per_milli
       at = place.floor().to_int() else panic("it's small")
-      level = between(F64(tone.samples[at]), F64(tone.samples.get(at + 1) else 0), place - F64(at))
+      next = if F64(at + 1) < strip_samples { tone.samples[at + 1] } else { 0 }
+      level = between(F64(tone.samples[at]), F64(next), place - F64(at))
       sound[reading.time * 48 + frame] += level * between(gains[0], gains[1], part)
     }
   }

@@ -27,13 +27,19 @@ pub fn Tone.new(key: Pitch, recording: Recording) -> Tone {
   Tone { key, rate: recording.rate, pairs: Frozen.of(pairs) }
 }
 
+// The whole tone is shared among the keys, so it may go on past the end of this one's strip.
 pub type Tape {
-  pub readonly pairs: Frozen<SamplePairs>,
+  pairs: Frozen<SamplePairs>,
   pub readonly density: Density,
   pub readonly length: Millis,
 }
   // There's sound all the way to the end of the strip.
   claim @length * tape_per_milli * @density <= @pairs.size << fraction_bits
+
+// The pairs that start before the end of the strip. The second sample of the last one is beyond it.
+pub fn Tape.pairs_on_strip(self) -> [u32] {
+  @pairs[..(@length * tape_per_milli * @density).ceil_div(1 << fraction_bits)]
+}
 
 // Records the tone onto a key's strip, faster or slower so that it has that key's pitch.
 fn Tone.dub(self, key: Pitch, longest: Millis) -> Tape {
