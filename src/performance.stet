@@ -10,16 +10,79 @@ pub type Millis = Int where 0 <= it <= max_millis
 // The key goes down at `start`, and comes up at `end`.
 pub data Note { key: Pitch, start: Millis, end: Millis } where start < end
 
-// The notes are in order of start and then key, and two on the same key never overlap.
+// Whether the key is down in the millisecond that starts at `time`.
+pub spec fn is_down(notes: [Note], key: Int, time: Int) -> Bool {
+  any note in notes { note.key == key and note.start <= time < note.end }
+}
+
+pub spec fn overlap(a: Note, b: Note) -> Bool {
+  a.key == b.key and a.start < b.end and b.start < a.end
+}
+
+pub spec fn are_apart(notes: [Note]) -> Bool {
+  every j in 0..notes.size {
+    every i in 0..j { not overlap(notes[i], notes[j]) }
+  }
+}
+
+// By start, and then by key.
+pub spec fn are_in_order(notes: [Note]) -> Bool {
+  every j in 0..notes.size {
+    every i in 0..j {
+      notes[i].start < notes[j].start
+        or (notes[i].start == notes[j].start and notes[i].key <= notes[j].key)
+    }
+  }
+}
+
 pub type Performance { pub readonly notes: List<Note> }
+  claim are_in_order(@notes)
+  claim are_apart(@notes)
 
 // A key has only one strip, so where its notes overlap, the later one takes over from the earlier,
 // and holds the key until both have ended.
 pub fn Performance.new(take written: List<Note>) -> Performance {
+  // The same keys are down as were written, and each is struck when it was written to be.
+  claim every key: Int, time: Int {
+    is_down(result.notes, key, time) == is_down(old written, key, time)
+  }
+
+  claim every wanted in old written {
+    any note in result.notes { note.key == wanted.key and note.start == wanted.start }
+  }
+
+  // Notes that don't overlap are only put in order.
+  claim if are_apart(old written) { is_permutation(result.notes, old written) }
+
   written.sort_by_int(note => note.start * key_count + note.key)
+  prove are_in_order(written)
+  prove if are_apart(old written) { are_apart(written) }
   var notes = List<Note>()
   var latest: [Size?; key_count] = [none; key_count]
-  for note in written {
+  for done, note in written {
+    invariant are_in_order(notes)
+    invariant are_apart(notes)
+    invariant every kept in notes {
+      every later in written[done..] {
+        kept.start < later.start or (kept.start == later.start and kept.key <= later.key)
+      }
+    }
+
+    invariant every key in 0..key_count {
+      if latest[key] is some(at) { at < notes.size and notes[at].key == key }
+    }
+
+    invariant every index, kept in notes { latest[kept.key] is some(at) and index <= at }
+    invariant every key: Int, time: Int {
+      is_down(notes, key, time) == is_down(written[..done], key, time)
+    }
+
+    invariant every wanted in written[..done] {
+      any kept in notes { kept.key == wanted.key and kept.start == wanted.start }
+    }
+
+    invariant if are_apart(written) { notes == written[..done] }
+
     var end = note.end
     if latest[note.key] is some(at) and notes[at].end > note.start {
       end = max(end, notes[at].end)
@@ -39,7 +102,12 @@ pub fn Performance.new(take written: List<Note>) -> Performance {
 }
 
 // When the last key comes up.
-pub fn Performance.end(self) -> Millis { @notes.max_by(note => note.end)?.end else 0 }
+pub fn Performance.end(self) -> Millis {
+  claim every note in @notes { note.end <= result }
+  claim result == 0 or any note in @notes { note.end == result }
+
+  @notes.max_by(note => note.end)?.end else 0
+}
 
 // Writes a time as seconds, such as 1.250.
 pub fn seconds(millis: Size) -> Text { "{millis / 1000}.{(millis % 1000).zero_pad(3)}" }

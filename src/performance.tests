@@ -1,4 +1,4 @@
-import ./sketches { Stroke, is_down, note, notes_of }
+import ./sketches { Stroke, note, notes_of }
 
 test "a key that's struck while it's down is held until both notes end" {
   expect Performance([note(60, 0, 90), note(60, 20, 30)]).notes
@@ -18,7 +18,7 @@ test "notes are ordered and apart, with the same keys down as were written" (
 
   for key in 60..=63 {
     for time in 0..140 {
-      expect is_down(notes, key, time) == is_down(written, key, time)
+      expect sketches.is_down(notes, key, time) == sketches.is_down(written, key, time)
     }
   }
 }

@@ -2,15 +2,10 @@
 // middle of a note while another key is held, so whatever a planner asks for, the rules below hold.
 
 import ./keys { Pitch }
-import ./performance { Millis, Note, Performance }
+import ./performance { Millis, Note, Performance, is_down }
 
 // Release `key` and press it again, while `anchor` stays down.
 pub data Lift { key: Pitch, release: Millis, press: Millis, anchor: Pitch }
-
-// Whether the key is down in the millisecond that starts at `time`.
-spec fn is_down(notes: [Note], key: Int, time: Int) -> Bool {
-  any note in notes { note.key == key and note.start <= time < note.end }
-}
 
 // Whether some key is down both before and after `time`, without moving.
 spec fn is_held_through(notes: [Note], time: Int) -> Bool {
