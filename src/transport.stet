@@ -5,7 +5,7 @@
 // strip is silent, so where it has reached is worked out when its key is next pressed.
 
 import ./keys { Pitch, key_count }
-import ./mechanism { Drag, Speed, Spring, Strip, shaft_speed }
+import ./mechanism { Drag, Speed, Spring, Strip, shaft_speed, tape_per_milli }
 import ./performance { Millis, Note, Performance }
 import ./tapes { Tape }
 
@@ -39,15 +39,26 @@ pub type Span {
 pub data Cut { note: Note, at: Millis }
 
 pub type Transport {
-  drag: Drag,
+  pub readonly drag: Drag,
   pub readonly spring: Spring,
   pub readonly now: Millis = 0,
   pub readonly voices: List<Voice>,  // One for each key.
   engaged: List<Pitch> = [],         // The keys that are down and still have tape.
   pub readonly cuts: List<Cut> = [],
 } where voices.size == key_count
+  claim every key, voice in @voices { voice.key == key }
+  claim every key, voice in @voices { @engaged.has(key) == voice.is_sounding(@now) }
+  claim @engaged.all_distinct(key => key)
 
 pub fn Transport.new(machine: Machine) -> Transport {
+  claim result.drag == machine.drag and result.spring == machine.spring
+  claim result.now == 0 and result.cuts.is_empty()
+  claim every key, voice in result.voices {
+    voice.released_at == 0
+      and voice.strip.position == 0
+      and voice.strip.length == machine.strip_lengths[key] * tape_per_milli
+  }
+
   voices = List.filled_by(key_count, key => Voice { key, strip: Strip(machine.strip_lengths[key]) })
   Transport { drag: machine.drag, spring: machine.spring, voices }
 }
@@ -58,9 +69,21 @@ pub fn Transport.press(edit self, key: Pitch, until: Millis) {
 
   // The note starts from wherever the spring has brought the tape since the key came up.
   spec before = old @voices[key]
-  spec rewound = (old @spring) * mechanism.tape_per_milli * (old @now - before.released_at)
+  spec rewound = (old @spring) * tape_per_milli * (old @now - before.released_at)
   claim @voices[key].strip.position == max(before.strip.position - rewound, 0)
   claim @voices[key].pressed_at == old @now and @voices[key].released_at == until
+  claim @voices[key].strip.length == before.strip.length
+
+  // It's cut at once if no tape has come back.
+  claim if @voices[key].strip.has_run_out() {
+    @cuts == old @cuts + [@voices[key].cut(@now)]
+  } else {
+    @cuts == old @cuts
+  }
+
+  // Nothing else moves.
+  claim @now == old @now
+  claim every other in 0..key_count { other == key or @voices[other] == (old @voices)[other] }
 
   edit voice = @voices[key]
   voice.strip.rewind(@spring, @now - voice.released_at)
@@ -73,6 +96,11 @@ pub fn Transport.press(edit self, key: Pitch, until: Millis) {
 pub fn Transport.release(edit self, key: Pitch) {
   require @voices[key].pressed_at < @now < @voices[key].released_at
 
+  // Its strip starts to rewind now, from where it is, and nothing else moves.
+  claim @voices[key] == Voice { ..(old @voices)[key], released_at: old @now }
+  claim every other in 0..key_count { other == key or @voices[other] == (old @voices)[other] }
+  claim @now == old @now and @cuts == old @cuts
+
   @voices[key].released_at = @now
   @engaged.retain(other => other != key)
 }
@@ -82,13 +110,68 @@ pub fn Transport.advance(edit self, limit: Millis) -> Span {
   require @now < limit
   claim result.start == old @now and result.end == @now and @now <= limit
 
+  // The span has the voices that were sounding, and their number sets its speed.
+  claim every voice: Voice {
+    result.voices.has(voice) == (voice == (old @voices)[voice.key] and voice.is_sounding(old @now))
+  }
+
+  claim result.voices.all_distinct(voice => voice.key)
+  claim result.speed == shaft_speed(@drag, u8(result.voices.size))
+
+  // They sound until its last millisecond, and every other voice is left alone.
+  claim every key, before in old @voices {
+    if before.is_sounding(old @now) {
+      has_moved(before, @voices[key], result.speed * (@now - old @now))
+        and @now <= before.released_at
+        and @voices[key].strip.position - result.speed + tape_per_milli <= before.strip.length
+    } else {
+      @voices[key] == before
+    }
+  }
+
+  // Those that run out while their keys are down are added to the cuts, once each.
+  spec listed = old @cuts.size
+  claim (old @cuts).is_prefix_of(@cuts) and @cuts[listed..].all_distinct(cut => cut.note.key)
+  claim every cut in @cuts[listed..] {
+    (old @voices)[cut.note.key].is_sounding(old @now)
+      and @voices[cut.note.key].is_spent(@now)
+      and @voices[cut.note.key].is_playing(cut.note)
+      and cut.at == @now
+  }
+
+  claim every key, voice in @voices {
+    if (old @voices)[key].is_sounding(old @now) and voice.is_spent(@now) {
+      any cut in @cuts[listed..] { cut.note.key == key }
+    }
+  }
+
   start = @now
   speed = shaft_speed(@drag, u8(@engaged.size))
   sounding = @engaged.map(key => @voices[key])
   @now = next_change(sounding, speed, start, limit)
-  for key in @engaged { @voices[key].strip.pull(speed, @now - start) }
-  @disengage_finished()
+  for done, key in @engaged {
+    invariant @voices.size == key_count
+    invariant every other, before in old @voices {
+      if @engaged[..done].has(other) {
+        has_moved(before, @voices[other], speed * (@now - start))
+      } else {
+        @voices[other] == before
+      }
+    }
+
+    @voices[key].strip.pull(speed, @now - start)
+  }
+
+  spent = @engaged.filter(key => @voices[key].is_spent(@now))
+  @cuts.extend(spent.map(key => @voices[key].cut(@now)))
+  @engaged = @engaged.filter(key => @voices[key].is_sounding(@now))
   Span { start, end: @now, speed, voices: sounding }
+}
+
+spec fn has_moved(before: Voice, after: Voice, distance: Int) -> Bool {
+  after == Voice { ..before, strip: after.strip }
+    and after.strip.length == before.strip.length
+    and after.strip.position == before.strip.position + distance
 }
 
 fn next_change(sounding: [Voice], speed: Speed, now: Millis, limit: Millis) -> Millis {
@@ -96,6 +179,16 @@ fn next_change(sounding: [Voice], speed: Speed, now: Millis, limit: Millis) -> M
   claim every voice in sounding {
     voice.strip.position + speed * (result - now) <= voice.strip.length
   }
+
+  // Each voice that sounds now still does in the millisecond before the change.
+  claim every voice in sounding {
+    if voice.is_sounding(now) {
+      result <= voice.released_at
+        and voice.strip.position + speed * (result - now - 1) + tape_per_milli <= voice.strip.length
+    }
+  }
+
+  claim if now < limit and sounding.all(voice => voice.is_sounding(now)) { now < result }
 
   var end = limit
   for voice in sounding {
@@ -105,16 +198,15 @@ fn next_change(sounding: [Voice], speed: Speed, now: Millis, limit: Millis) -> M
   end
 }
 
-fn Transport.disengage_finished(edit self) {
-  for key in @engaged {
-    voice = @voices[key]
-    if voice.released_at > @now and voice.strip.has_run_out() { @cuts.push(voice.cut(@now)) }
-  }
-
-  @engaged = @engaged.filter(key => @voices[key].is_sounding(@now))
+pub fn Voice.is_sounding(self, now: Millis) -> Bool {
+  now < @released_at and not @strip.has_run_out()
 }
 
-fn Voice.is_sounding(self, now: Millis) -> Bool { now < @released_at and not @strip.has_run_out() }
+pub fn Voice.is_spent(self, now: Millis) -> Bool { now < @released_at and @strip.has_run_out() }
+
+pub spec fn Voice.is_playing(self, note: Note) -> Bool {
+  @key == note.key and @pressed_at == note.start and @released_at == note.end
+}
 
 fn Voice.cut(self, at: Millis) -> Cut {
   Cut { note: Note { key: @key, start: @pressed_at, end: @released_at }, at }
