@@ -8,6 +8,7 @@ import ./mechanism { Spring }
 import ./mixer
 import ./performance { Performance }
 import ./planner
+import ./playback
 import ./report
 import ./score
 import ./tapes { Tape }
@@ -77,7 +78,7 @@ fn stagger(session: Session, settings: Stagger) {
     io.save_or_print(out.path(), add => add(score.write(revised)))
   }
 
-  still_cut = transport.find_cuts(revised, session.machine)
+  still_cut = playback.find_cuts(revised, session.machine)
   io.write_stdout("{report.list_lifts(suggested.lifts)}\n{report.list_cuts(still_cut)}")
 }
 
@@ -89,7 +90,7 @@ fn run(options: Options) {
     }
     :cuts(performance, tones) => {
       session = load(options, performance, tones)
-      io.write_stdout(report.list_cuts(transport.find_cuts(session.played, session.machine)))
+      io.write_stdout(report.list_cuts(playback.find_cuts(session.played, session.machine)))
     }
     :stagger(performance, tones, settings) => {
       if settings.out is some(out) { inputs.protect(performance.path(), tones.path(), out.path()) }

@@ -5,6 +5,7 @@ import cpu/simd
 import ./keys
 import ./mechanism { Distance, Speed, tape_per_milli }
 import ./performance { Performance }
+import ./playback
 import ./tapes { Tape, fraction_bits }
 import ./transport { Cut, Machine, Span, Voice }
 import ./wav
@@ -160,7 +161,7 @@ pub fn render<E>(
   write(wav.header(1000 * frames_per_milli, end * frames_per_milli))
 
   var batch = List<Span>(), peak = 1
-  cuts = transport.play(played, machine, span_millis, (take span) => {
+  cuts = playback.play(played, machine, span_millis, (take span) => {
     is_last = span.end == end
     batch.push(span)
     if batch.size < spans_per_batch and not is_last { return }

@@ -11,6 +11,7 @@ import ./keys { key_count }
 import ./lookahead { Company }
 import ./mechanism { tape_per_milli }
 import ./performance { Millis, Performance, max_millis }
+import ./playback
 import ./revision { Revision }
 import ./transport { Machine, Transport }
 
@@ -41,7 +42,7 @@ pub fn stagger(played: Performance, machine: Machine, pace: Pace) -> Revision {
   // So all that's claimed of a Revision holds between the suggestions and this performance.
   claim result.original == played.notes
 
-  if transport.find_cuts(played, machine).is_empty() { return Revision(played) }
+  if playback.find_cuts(played, machine).is_empty() { return Revision(played) }
 
   var planner = Planner {
     pace,

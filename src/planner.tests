@@ -1,5 +1,6 @@
 import ./model
 import ./performance { Note }
+import ./playback
 import ./revision { Lift }
 import ./sketches { Build, Stroke, is_down, machine_of, note, performance_of, uniform }
 
@@ -9,7 +10,7 @@ fn lifts_for(notes: List<Note>, machine: Machine = uniform(8000)) -> List<Lift> 
 
 fn cuts_left(notes: List<Note>, machine: Machine = uniform(8000)) -> Int {
   revised = Performance(stagger(Performance(notes), machine, 50).notes)
-  transport.find_cuts(revised, machine).size
+  playback.find_cuts(revised, machine).size
 }
 
 fn chord(size: Size, start: Millis, end: Millis) -> List<Note> {

@@ -6,7 +6,7 @@
 
 import ./keys { Pitch, key_count }
 import ./mechanism { Drag, Speed, Spring, Strip, shaft_speed, tape_per_milli }
-import ./performance { Millis, Note, Performance }
+import ./performance { Millis, Note }
 import ./tapes { Tape }
 
 pub data Machine { strip_lengths: [Millis; key_count], drag: Drag, spring: Spring }
@@ -210,33 +210,4 @@ pub spec fn Voice.is_playing(self, note: Note) -> Bool {
 
 fn Voice.cut(self, at: Millis) -> Cut {
   Cut { note: Note { key: @key, start: @pressed_at, end: @released_at }, at }
-}
-
-// Passes `listen` the whole performance in order, silences too, in spans of at most `longest`.
-// Returns the notes that were cut short, in order of when they ran out and then of key.
-pub fn play<E>(
-  played: Performance,
-  machine: Machine,
-  longest: Millis,
-  listen: fn(take Span) fails E,
-) -> List<Cut> {
-  require longest > 0
-
-  var transport = Transport(machine), waiting = played.notes[..]
-  end = played.end()
-  while transport.now < end {
-    while waiting.first() is some(note) and note.start == transport.now {
-      transport.press(note.key, note.end)
-      waiting = waiting[1..]
-    }
-
-    next_press = waiting.first()?.start else end
-    listen(transport.advance(min(next_press, transport.now + longest)))
-  }
-
-  transport.cuts.sorted_by(cut => (cut.at, cut.note.key))
-}
-
-pub fn find_cuts(played: Performance, machine: Machine) -> List<Cut> {
-  play(played, machine, performance.max_millis, (take _span) => {})
 }
