@@ -1,20 +1,82 @@
 // Plays a whole performance on a transport.
 
-import ./performance { Millis, Performance }
-import ./transport { Cut, Machine, Span, Transport }
+part proofs/playback
+
+import ./keys { key_count }
+import ./mechanism { tape_per_milli }
+import ./motion
+import ./performance { Millis, Note, Performance, is_down }
+import ./transport { Cut, Machine, Span, Transport, Voice }
 
 // A performance that's being played, of whose notes the first `pressed` have begun.
-type Playback { played: read Performance, transport: Transport, pressed: Size = 0 }
+type Playback {
+  played: read Performance,
+  machine: ProofOnly<Machine>,
+  transport: Transport,
+  pressed: Size = 0,
+}
+  claim @transport.drag == @machine.drag and @transport.spring == @machine.spring
+  claim is_up_to(@played.notes, @pressed, @transport.now)
+  claim hold_latest_notes(@transport.voices, @played.notes, @pressed)
+  claim are_in_place(@transport.voices, @played.notes, @machine, @transport.now)
+
+// Whether the span has just the strips that are being pulled, where they are and at their speed.
+pub spec fn is_faithful(span: Span, notes: [Note], machine: Machine) -> Bool {
+  span.voices.all_distinct(voice => voice.key)
+    and (every voice in span.voices { voice.strip.length == motion.length(machine, voice.key) })
+    and (every time in span.start..span.end {
+      span.speed == motion.speed(notes, machine, time)
+        and (every key in 0..key_count {
+          motion.is_pulled(notes, machine, key, time)
+            == any voice in span.voices { voice.key == key }
+        })
+        and (every voice in span.voices {
+          voice.strip.position + span.speed * (time - span.start)
+            == motion.position(notes, machine, voice.key, time)
+        })
+    })
+}
+
+fn Playback.press_next(edit self) {
+  proved require @pressed < @played.notes.size and @played.notes[@pressed].start == @transport.now
+  claim @transport.now == old @transport.now and @pressed == old @pressed + 1
+  claim never panics
+
+  note = @played.notes[@pressed]
+  @transport.press(note.key, note.end)
+  @pressed += 1
+}
+
+fn Playback.advance(edit self, limit: Millis) -> Span {
+  proved require @transport.now < limit
+  proved require @pressed == @played.notes.size or limit <= @played.notes[@pressed].start
+  claim result.start == old @transport.now and result.end == @transport.now <= limit
+  claim is_faithful(result, @played.notes, @machine)
+
+  spec before = @transport.voices
+  span = @transport.advance(limit)
+  proof down_until_released(before, @played.notes, @pressed, span.start, span.end)
+  proof speed_of_span(span, before)
+  prove every time in span.start..=span.end {
+    is_as_predicted(before, @played.notes, @machine, span, time)
+  } by {
+    moves_steadily(before, @played.notes, @machine, span, time)
+  }
+
+  prove is_as_predicted(before, @played.notes, @machine, span, span.end)
+  span
+}
 
 // Presses the keys that are due, and moves on to the next change, or at most to `limit`.
 fn Playback.next_span(edit self, limit: Millis) -> Span {
-  while @played.notes.get(@pressed) is some(note) and note.start == @transport.now {
-    @transport.press(note.key, note.end)
-    @pressed += 1
-  }
+  proved require @transport.now < limit
+  claim result.start == old @transport.now and result.end == @transport.now <= limit
+  claim is_faithful(result, @played.notes, @machine)
+
+  while @played.notes.get(@pressed) is some(note) and note.start == @transport.now { @press_next() }
 
   next_press = @played.notes.get(@pressed)?.start else limit
-  @transport.advance(min(next_press, limit))
+  @advance(min(next_press, limit))
 }
 
 // Passes `listen` the whole performance in order, silences too, in spans of at most `longest`.
@@ -27,7 +89,7 @@ pub fn play<E>(
 ) -> List<Cut> {
   require longest > 0
 
-  var playback = Playback { played, transport: Transport(machine) }
+  var playback = Playback { played, machine: proof_only(machine), transport: Transport(machine) }
   end = played.end()
   while playback.transport.now < end {
     listen(playback.next_span(min(playback.transport.now + longest, end)))

@@ -1,7 +1,7 @@
 import ./model { Reading }
 import ./sketches { Build, Hold, Stroke, machine_of, note, performance_of, uniform }
 
-fn cut_times(notes: List<performance.Note>, machine: Machine) -> List<Int> {
+fn cut_times(notes: List<Note>, machine: Machine) -> List<Int> {
   find_cuts(Performance(notes), machine).map(cut => cut.at)
 }
 
@@ -17,7 +17,7 @@ test "a key that's pressed while it rewinds gets only the tape that has come bac
 }
 
 test "a second strip slows the shaft, until the first runs out" {
-  notes: List<performance.Note> = [note(60, 0, 9000), note(64, 500, 9000)]
+  notes: List<Note> = [note(60, 0, 9000), note(64, 500, 9000)]
   expect cut_times(notes, uniform(1000, drag: 10_000)) == [1499, 1999]
 }
 
