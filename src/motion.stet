@@ -4,7 +4,7 @@
 import ./keys { key_count }
 import ./mechanism { tape_per_milli }
 import ./performance { Note, is_down }
-import ./transport { Machine }
+import ./transport { Cut, Machine }
 
 // How much of the key's strip has been pulled past the head.
 pub spec fn position(notes: [Note], machine: Machine, key: Int, time: Int) -> Int {
@@ -45,4 +45,23 @@ pub spec fn speed(notes: [Note], machine: Machine, time: Int) -> Int {
 
 pub spec fn speed_with(drag: Int, pulled: Int) -> Int {
   tape_per_milli * 10_000 / (10_000 + max(drag, 0) * max(pulled - 1, 0))
+}
+
+// Whether `at` is the first moment of the note at which its strip has no tape.
+pub spec fn runs_out(notes: [Note], machine: Machine, note: Note, at: Int) -> Bool {
+  note.start <= at < note.end
+    and not has_tape(notes, machine, note.key, at)
+    and every time in note.start..at { has_tape(notes, machine, note.key, time) }
+}
+
+// Whether every note that runs out of tape is listed once, with the time, and no other note is.
+pub spec fn lists_cuts(cuts: [Cut], notes: [Note], machine: Machine) -> Bool {
+  cuts.all_distinct(cut => cut.note)
+    and (every cut in cuts {
+      notes.has(cut.note) and runs_out(notes, machine, cut.note, cut.at)
+    })
+    and (every note in notes {
+      (any cut in cuts { cut.note == note })
+        or every time in note.start..note.end { has_tape(notes, machine, note.key, time) }
+    })
 }

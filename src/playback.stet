@@ -19,6 +19,8 @@ type Playback {
   claim is_up_to(@played.notes, @pressed, @transport.now)
   claim hold_latest_notes(@transport.voices, @played.notes, @pressed)
   claim are_in_place(@transport.voices, @played.notes, @machine, @transport.now)
+  claim are_true_cuts(@transport.cuts, @played.notes, @machine, @pressed, @transport.now)
+  claim have_every_cut(@transport.cuts, @played.notes, @machine, @pressed, @transport.now)
 
 // Whether the span has just the strips that are being pulled, where they are and at their speed.
 pub spec fn is_faithful(span: Span, notes: [Note], machine: Machine) -> Bool {
@@ -54,6 +56,7 @@ fn Playback.advance(edit self, limit: Millis) -> Span {
   claim is_faithful(result, @played.notes, @machine)
 
   spec before = @transport.voices
+  spec listed = @transport.cuts
   span = @transport.advance(limit)
   proof down_until_released(before, @played.notes, @pressed, span.start, span.end)
   proof speed_of_span(span, before)
@@ -64,6 +67,9 @@ fn Playback.advance(edit self, limit: Millis) -> Span {
   }
 
   prove is_as_predicted(before, @played.notes, @machine, span, span.end)
+  proof cuts_after_span(
+    before, @transport.voices, @played.notes, @machine, @pressed, span, listed, @transport.cuts,
+  )
   span
 }
 
@@ -88,6 +94,7 @@ pub fn play<E>(
   listen: fn(take Span) fails E,
 ) -> List<Cut> {
   require longest > 0
+  claim if succeeds { motion.lists_cuts(result, played.notes, machine) }
 
   var playback = Playback { played, machine: proof_only(machine), transport: Transport(machine) }
   end = played.end()
@@ -99,5 +106,7 @@ pub fn play<E>(
 }
 
 pub fn find_cuts(played: Performance, machine: Machine) -> List<Cut> {
+  claim motion.lists_cuts(result, played.notes, machine)
+
   play(played, machine, performance.max_millis, (take _span) => {})
 }

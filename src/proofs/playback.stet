@@ -136,3 +136,128 @@ proof fn moves_steadily(voices: [Voice], notes: [Note], machine: Machine, span: 
     )
   }
 }
+
+// Each cut is of a different note that has begun, and has happened.
+spec fn are_true_cuts(
+  cuts: [Cut],
+  notes: [Note],
+  machine: Machine,
+  pressed: Int,
+  now: Int,
+) -> Bool {
+  0 <= pressed <= notes.size and cuts.all_distinct(cut => cut.note) and every cut in cuts {
+    (any index in 0..pressed { notes[index] == cut.note })
+      and motion.runs_out(notes, machine, cut.note, cut.at)
+      and cut.at <= now
+      and (cut.note.end <= now or not motion.has_tape(notes, machine, cut.note.key, now))
+  }
+}
+
+spec fn has_lasted(notes: [Note], machine: Machine, note: Note, now: Int) -> Bool {
+  every time in note.start..note.end {
+    time > now or motion.has_tape(notes, machine, note.key, time)
+  }
+}
+
+spec fn have_every_cut(
+  cuts: [Cut],
+  notes: [Note],
+  machine: Machine,
+  pressed: Int,
+  now: Int,
+) -> Bool {
+  0 <= pressed <= notes.size and every index in 0..pressed {
+    (any cut in cuts { cut.note == notes[index] }) or has_lasted(notes, machine, notes[index], now)
+  }
+}
+
+proof fn cuts_after_span(
+  before: [Voice],
+  after: [Voice],
+  notes: [Note],
+  machine: Machine,
+  pressed: Int,
+  span: Span,
+  listed: [Cut],
+  cuts: [Cut],
+) {
+  require hold_latest_notes(before, notes, pressed), after.size == key_count
+  require every key, voice in before { voice.key == key }
+  require are_in_place(before, notes, machine, span.start)
+  require are_true_cuts(listed, notes, machine, pressed, span.start)
+  require have_every_cut(listed, notes, machine, pressed, span.start)
+  require every time in span.start..=span.end {
+    is_as_predicted(before, notes, machine, span, time)
+  }
+
+  require are_in_place(after, notes, machine, span.end)
+  require every key, voice in after { voice == Voice { ..before[key], strip: voice.strip } }
+  require listed.is_prefix_of(cuts), cuts[listed.size..].all_distinct(cut => cut.note.key)
+  require every cut in cuts[listed.size..] {
+    before[cut.note.key].is_sounding(span.start)
+      and after[cut.note.key].is_spent(span.end)
+      and after[cut.note.key].is_playing(cut.note)
+      and cut.at == span.end
+  }
+
+  require every key, voice in after {
+    if before[key].is_sounding(span.start) and voice.is_spent(span.end) {
+      any cut in cuts[listed.size..] { cut.note.key == key }
+    }
+  }
+
+  claim are_true_cuts(cuts, notes, machine, pressed, span.end)
+  claim have_every_cut(cuts, notes, machine, pressed, span.end)
+
+  added = cuts[listed.size..]
+  prove cuts == listed + added
+  prove is_as_predicted(before, notes, machine, span, span.end)
+  prove every key, voice in before {
+    every time in span.start..span.end {
+      if voice.is_sounding(span.start) { motion.has_tape(notes, machine, key, time) }
+    }
+  } by {
+    prove is_as_predicted(before, notes, machine, span, time)
+  }
+
+  prove every cut in listed {
+    cut.note.end <= span.start
+      or (before[cut.note.key].is_playing(cut.note) and before[cut.note.key].is_spent(span.start))
+  }
+
+  prove every cut in listed {
+    cut.note.end <= span.end or not motion.has_tape(notes, machine, cut.note.key, span.end)
+  }
+
+  prove every cut in added {
+    every other in listed { other.note != cut.note }
+  }
+
+  prove every cut in added {
+    any index in 0..pressed { notes[index] == cut.note }
+  }
+
+  prove every cut in added { has_lasted(notes, machine, cut.note, span.start) }
+  prove every cut in added { not motion.has_tape(notes, machine, cut.note.key, span.end) }
+  prove every cut in added { motion.runs_out(notes, machine, cut.note, cut.at) }
+  prove cuts.all_distinct(cut => cut.note)
+  prove every index in 0..pressed {
+    if has_lasted(notes, machine, notes[index], span.start) {
+      (any cut in added { cut.note == notes[index] })
+        or has_lasted(notes, machine, notes[index], span.end)
+    }
+  } by {
+    note = notes[index]
+    if note.end > span.start {
+      prove before[note.key].is_playing(note)
+      prove motion.has_tape(notes, machine, note.key, span.start)
+      prove before[note.key].is_sounding(span.start)
+      if after[note.key].is_spent(span.end) {
+        prove any cut in added { cut.note == note }
+      } else {
+        prove note.end <= span.end or motion.has_tape(notes, machine, note.key, span.end)
+        prove has_lasted(notes, machine, note, span.end)
+      }
+    }
+  }
+}
