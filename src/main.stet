@@ -51,7 +51,8 @@ Render is cli.Cli { out as "-o --out", volume as "--volume PERCENT" }
 Stagger is cli.Cli { out as "-o --out", pace as "--pace SECONDS" }
 
 // A performance, and the keyboard that it's played on.
-data Session { played: Performance, tapes: List<Tape>, machine: Machine }
+type Session { played: Performance, tapes: List<Tape>, machine: Machine }
+  claim @machine.has_strips_of(@tapes)
 
 fn load(options: Options, performance: cli.File, tones: cli.File) -> Session {
   played = inputs.read_performance(performance.path())

@@ -1,12 +1,15 @@
 // Turns the strips' motion into sound, using only integers.
 
+part proofs/mixer
+
 import parallel
 import cpu/simd
 import ./keys
 import ./mechanism { Distance, Speed, tape_per_milli }
-import ./performance { Performance }
+import ./motion
+import ./performance { Millis, Performance }
 import ./playback
-import ./tapes { Tape, fraction_bits }
+import ./tapes { Tape, are_chained, fraction_bits, sample_of }
 import ./transport { Cut, Machine, Span, Voice }
 import ./wav
 
@@ -39,6 +42,9 @@ const lane_fraction_bits = 24
 type Fraction = u32 where it < 1 << lane_fraction_bits
 
 inline fn Place.new(fixed_point: Int) -> Place {
+  proved require fixed_point >= 0
+  claim result.value() == coarse(fixed_point)
+
   Place {
     whole: u32(fixed_point >> fraction_bits),
     fraction: u32.wrap(fixed_point) >> (fraction_bits - lane_fraction_bits),
@@ -59,9 +65,14 @@ inline fn add_milli(
 ) {
   require mix.size == frames_per_milli, step.whole < 1 << 16
   require stepped(offset, step, frames_per_milli - 1).whole < pairs.size
+  proved require are_chained(pairs), pairs.size < 1 << 31
+  claim never panics
+  claim has_added(mix, old mix, pairs, offset, step, from, to, frames_per_milli)
 
   last = u32(pairs.size - 1)
   for row in 0..frames_per_milli / lanes {
+    invariant has_added(mix, old mix, pairs, offset, step, from, to, row * lanes)
+
     // Written as separate loops, these become one gather instruction.
     var indexes = [u32(0); lanes], loaded = [u32(0); lanes]
     for lane in 0..lanes {
@@ -72,13 +83,30 @@ inline fn add_milli(
 
     // After the strip's last sample there's silence, even if its tone goes on.
     for lane in 0..lanes {
+      invariant every other in 0..lanes {
+        loaded[other]
+          == if other < lane and indexes[other] == last {
+            pairs[last] & 0xffff
+          } else {
+            pairs[indexes[other]]
+          }
+      }
+
       if indexes[lane] == last { loaded[lane] &= 0xffff }
     }
 
     for lane in 0..lanes {
+      invariant has_added(mix, old mix, pairs, offset, step, from, to, row * lanes + lane)
+
       frame = row * lanes + lane
+      spec place = offset + frame * step.value()
+      prove indexes[lane] == place >> lane_fraction_bits
+      prove i16.wrap(loaded[lane]) == sample_of(pairs, indexes[lane])
+      prove i16.wrap(loaded[lane] >> 16) == sample_of(pairs, indexes[lane] + 1)
       level = interpolate(loaded[lane], stepped(offset, step, u32(frame)).fraction)
       gain = i32(from * frames_per_milli) + i32(to - from) * i32(frame)
+      prove level == level_of(pairs, place)
+      prove gain == gain_at(from, to, frame)
 
       // This never wraps (see `full_gain`), and a check would add half to the rendering time.
       mix[frame] +%= level * gain
@@ -87,6 +115,8 @@ inline fn add_milli(
 }
 
 inline fn stepped(offset: Fraction, step: Place, frames: u32) -> Place {
+  claim result.value() == offset + frames * step.value()
+
   fractions = offset + frames * step.fraction
   Place {
     whole: frames * step.whole + (fractions >> lane_fraction_bits),
@@ -96,6 +126,10 @@ inline fn stepped(offset: Fraction, step: Place, frames: u32) -> Place {
 
 // The level that's part of the way from a pair's first sample to its second, rounded.
 inline fn interpolate(pair: u32, part: Fraction) -> i32 {
+  claim result == blend(i16.wrap(pair), i16.wrap(pair >> 16), part)
+  claim -32_768 <= result <= 32_767
+  claim never panics
+
   here = i32.wrap(pair <<% 16) >> 16
   next = i32.wrap(pair) >> 16
   here + (((next - here) * i32(part >> (lane_fraction_bits - 15)) + (1 << 14)) >> 15)
@@ -108,12 +142,43 @@ inline fn fade(voice: Voice, time: Int, position: Distance) -> Fade {
   min(min(to_key_movement, to_end_of_tape), fade_millis)
 }
 
-simd fn add_voice(voice: Voice, tape: Tape, start: Int, speed: Speed, edit mix: [i32]) {
+simd fn add_voice(voice: Voice, tape: Tape, start: Millis, speed: Speed, edit mix: [i32]) {
+  spec millis = old mix.size / frames_per_milli
+  proved require voice.strip.length == tape.length * tape_per_milli
+  proved require voice.strip.position + speed * millis <= voice.strip.length
+  proved require voice.pressed_at <= start and start + millis <= voice.released_at
+  claim never panics
+  claim every at in 0..millis * frames_per_milli {
+    mix[at] == i32.wrap(
+      (old mix)[at]
+        + plain_sound(voice, tape, start, speed, at / frames_per_milli, at % frames_per_milli)
+    )
+  }
+
   simd.enable_gathers()
   pairs = tape.pairs_on_strip()
   step = Place(speed * tape.density / frames_per_milli)
   var position = voice.strip.position, from = fade(voice, start, position)
   for milli in 0..mix.size / frames_per_milli {
+    invariant position == voice.strip.position + milli * speed
+    invariant from == plain_fade(voice, start + milli, position)
+    invariant every at in 0..mix.size {
+      mix[at]
+        == if at < milli * frames_per_milli {
+          i32.wrap(
+            (old mix)[at]
+              + plain_sound(voice, tape, start, speed, at / frames_per_milli, at % frames_per_milli)
+          )
+        } else {
+          (old mix)[at]
+        }
+    }
+
+    prove position + speed <= voice.strip.length
+    prove (position + speed) * tape.density <= tape.length * tape_per_milli * tape.density
+    spec last_read = (coarse(position * tape.density) + (frames_per_milli - 1) * step.value())
+      >> lane_fraction_bits
+    prove tape.is_on_strip(last_read)
     to = fade(voice, start + milli + 1, position + speed)
     edit frames = mix[milli * frames_per_milli..(milli + 1) * frames_per_milli]
     first = Place(position * tape.density)
@@ -138,6 +203,13 @@ simd fn encode(mix: [i32], volume: Volume) -> Sound {
 }
 
 fn mix_span(span: Span, dubbed: [Tape], volume: Volume) -> Sound {
+  proved require dubbed.size == keys.key_count
+  proved require every voice in span.voices {
+    voice.strip.length == dubbed[voice.key].length * tape_per_milli
+  }
+
+  claim never panics
+
   var mix = List.filled((span.end - span.start) * frames_per_milli, i32(0))
   for voice in span.voices {
     add_voice(voice, dubbed[voice.key], span.start, span.speed, edit mix)
@@ -157,11 +229,16 @@ pub fn render<E>(
   volume: Volume,
   write: fn([u8]) fails E,
 ) -> Rendered {
+  proved require machine.has_strips_of(dubbed)
+  claim if succeeds { motion.lists_cuts(result.cuts, played.notes, machine) }
+
   end = played.end()
   write(wav.header(1000 * frames_per_milli, end * frames_per_milli))
 
   var batch = List<Span>(), peak = 1
   cuts = playback.play(played, machine, span_millis, (take span) => {
+    invariant every waiting in batch { playback.is_faithful(waiting, played.notes, machine) }
+
     is_last = span.end == end
     batch.push(span)
     if batch.size < spans_per_batch and not is_last { return }

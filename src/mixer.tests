@@ -38,8 +38,14 @@ test "two strips on a shaft at half speed each go half as far" {
 
 test "a strip fades out as it ends, and nothing beyond its end is heard" {
   tone = List.filled(20, i16(192)) + List.filled(20, i16(30_000))
-  samples = listen([note(60, 0, 40)], uniform(19), on_every_key(tone)).samples
-  expect samples == List.filled_by(40 * 48, frame => min(frame, 19 * 48 - frame).clamp(0, 192))
+  dubbed = tapes.dub_all([Tone(60, Recording { rate: 1000, samples: tone })], 20)
+  samples = listen([note(60, 0, 40)], Machine(dubbed, 0, 1), dubbed).samples
+
+  // In the last millisecond, the level also falls from the last sample to silence.
+  expect samples == List.filled_by(40 * 48, frame => {
+    left = 20 * 48 - frame
+    min(frame, left).clamp(0, 192) * (4 * left).clamp(0, 192) / 192
+  })
 }
 
 test "a slowed tone isn't heard from just beyond a shortened strip" {
@@ -96,7 +102,7 @@ test "the longest step fits a lane" {
 }
 
 // The sound of a tone that was recorded on middle C, worked out a frame at a time in floats.
-fn plain_sound(played: Performance, machine: Machine, tone: Recording) -> List<F64> {
+fn float_sound(played: Performance, machine: Machine, tone: Recording) -> List<F64> {
   var sound = List.filled(played.end() * 48, 0.0)
   for reading in model.run(played.notes, machine).readings {
     held = played.notes.last_where(n => n.key == reading.key and n.start <= reading.time)
@@ -138,7 +144,7 @@ test "fixed point matches floating point" (strokes: List<Stroke>, build: Build, 
 
   played = performance_of(strokes)
   samples = listen(played.notes, machine, dubbed, volume).samples
-  expected = plain_sound(played, machine, tone)
+  expected = float_sound(played, machine, tone)
   expect samples.size == expected.size
 
   // Each of four strips may be rounded by 1, and be 1/2,000 of a sample behind on a slope of

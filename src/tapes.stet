@@ -9,6 +9,13 @@ import ./wav { Recording }
 // both sides of an interpolation. The last sample is paired with silence.
 pub type SamplePairs = List<u32> where it.size < 1 << 31
 
+pub spec fn are_chained(pairs: [u32]) -> Bool {
+  every at in 1..pairs.size { pairs[at - 1] >> 16 == pairs[at] % (1 << 16) }
+}
+
+// The sample that the pair at `at` starts with, or silence if there's no such pair.
+pub spec fn sample_of(pairs: [u32], at: Int) -> Int { i16.wrap(pairs.get(at) else 0) }
+
 // A place among a tone's samples has this many bits after the point.
 pub const fraction_bits = 32
 
@@ -17,8 +24,12 @@ pub type Density = Int where 1 <= it < 1 << 37
 
 // A recording of one key.
 pub type Tone { pub readonly key: Pitch, rate: wav.Rate, pairs: Frozen<SamplePairs> }
+  claim are_chained(@pairs)
 
 pub fn Tone.new(key: Pitch, recording: Recording) -> Tone {
+  claim result.pairs.size == recording.samples.size
+  claim every at, sample in recording.samples { sample_of(result.pairs, at) == sample }
+
   samples = recording.samples
   pairs: SamplePairs = List.filled_by(samples.size, at => {
     u32(u16.wrap(samples[at])) | (u32(u16.wrap(samples.get(at + 1) else 0)) << 16)
@@ -35,9 +46,24 @@ pub type Tape {
 }
   // There's sound all the way to the end of the strip.
   claim @length * tape_per_milli * @density <= @pairs.size << fraction_bits
+  claim are_chained(@pairs)
+
+pub spec fn Tape.is_on_strip(self, at: Int) -> Bool {
+  0 <= at and at << fraction_bits < @length * tape_per_milli * @density
+}
+
+// What's recorded on the strip. Beyond its ends there's only silence.
+pub spec fn Tape.sample(self, at: Int) -> Int {
+  if @is_on_strip(at) { sample_of(@pairs, at) } else { 0 }
+}
 
 // The pairs that start before the end of the strip. The second sample of the last one is beyond it.
 pub fn Tape.pairs_on_strip(self) -> [u32] {
+  claim never panics
+  claim are_chained(result) and result.size < 1 << 31
+  claim every at: Int { (0 <= at < result.size) == @is_on_strip(at) }
+  claim every at: Int { sample_of(result, at) == @sample(at) }
+
   @pairs[..(@length * tape_per_milli * @density).ceil_div(1 << fraction_bits)]
 }
 

@@ -11,8 +11,13 @@ import ./tapes { Tape }
 
 pub data Machine { strip_lengths: [Millis; key_count], drag: Drag, spring: Spring }
 
+pub spec fn Machine.has_strips_of(self, dubbed: [Tape]) -> Bool {
+  dubbed.size == key_count and every key, tape in dubbed { @strip_lengths[key] == tape.length }
+}
+
 pub fn Machine.new(dubbed: [Tape], drag: Drag, spring: Spring) -> Machine {
   require dubbed.size == key_count
+  claim result.has_strips_of(dubbed) and result.drag == drag and result.spring == spring
 
   var machine = Machine { strip_lengths: [0; key_count], drag, spring }
   for key, tape in dubbed { machine.strip_lengths[key] = tape.length }
@@ -35,6 +40,9 @@ pub type Span {
     voice.strip.position + @speed * (@end - @start) <= voice.strip.length
   }
 
+  // And its key is down for all of it.
+  claim every voice in @voices { voice.pressed_at <= @start and @end <= voice.released_at }
+
 // A note whose strip ran out while its key was still down.
 pub data Cut { note: Note, at: Millis }
 
@@ -46,7 +54,7 @@ pub type Transport {
   engaged: List<Pitch> = [],         // The keys that are down and still have tape.
   pub readonly cuts: List<Cut> = [],
 } where voices.size == key_count
-  claim every key, voice in @voices { voice.key == key }
+  claim every key, voice in @voices { voice.key == key and voice.pressed_at <= @now }
   claim every key, voice in @voices { @engaged.has(key) == voice.is_sounding(@now) }
   claim @engaged.all_distinct(key => key)
 
