@@ -10,6 +10,7 @@ import ./performance { Performance }
 import ./planner
 import ./playback
 import ./report
+import ./revision
 import ./score
 import ./tapes { Tape }
 import ./transport { Machine }
@@ -73,8 +74,23 @@ fn render(session: Session, settings: Render) {
 }
 
 fn stagger(session: Session, settings: Stagger) {
+  // The rules on suggestions hold of the score that's saved, and of the one that's replayed.
+  claim before score.write(saved) {
+    any planner.stagger(_, _, _) returned suggested {
+      revision.keeps_pitches(session.played.notes, saved.notes, suggested.lifts)
+        and revision.keeps_chords(session.played.notes, saved.notes)
+    }
+  }
+
+  claim before report.list_lifts(lifts) {
+    any playback.find_cuts(replayed, _) returned _ {
+      revision.keeps_pitches(session.played.notes, replayed.notes, lifts)
+        and revision.keeps_chords(session.played.notes, replayed.notes)
+    }
+  }
+
   suggested = planner.stagger(session.played, session.machine, settings.pace.units)
-  revised = Performance(suggested.notes)
+  revised = suggested.performance()
   if settings.out is some(out) {
     io.save_or_print(out.path(), add => add(score.write(revised)))
   }

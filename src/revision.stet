@@ -2,7 +2,7 @@
 // middle of a note while another key is held, so whatever a planner asks for, the rules below hold.
 
 import ./keys { Pitch }
-import ./performance { Millis, Note, Performance, is_down }
+import ./performance { Millis, Note, Performance, are_apart, is_down }
 
 // Release `key` and press it again, while `anchor` stays down.
 pub data Lift { key: Pitch, release: Millis, press: Millis, anchor: Pitch }
@@ -12,39 +12,42 @@ spec fn is_held_through(notes: [Note], time: Int) -> Bool {
   any note in notes { note.start < time < note.end }
 }
 
+// Every pitch is kept, and none is added.
+pub spec fn keeps_pitches(original: [Note], revised: [Note], lifts: [Lift]) -> Bool {
+  // Each note still starts and ends when it did.
+  (every written in original {
+    (any note in revised { note.key == written.key and note.start == written.start })
+      and (any note in revised { note.key == written.key and note.end == written.end })
+  })
+    // The same keys are down, except during the lifts that are listed.
+    and every key: Int, time: Int {
+      is_down(revised, key, time)
+        == (is_down(original, key, time) and not is_lifted(lifts, key, time))
+    }
+}
+
+spec fn is_lifted(lifts: [Lift], key: Int, time: Int) -> Bool {
+  any lift in lifts { lift.key == key and lift.release <= time < lift.press }
+}
+
+// The keys never all come up together, unless they did in the original.
+pub spec fn keeps_chords(original: [Note], revised: [Note]) -> Bool {
+  every time: Int {
+    if is_held_through(original, time) { is_held_through(revised, time) }
+  }
+}
+
 pub type Revision {
   pub readonly original: ProofOnly<List<Note>>,
   pub readonly notes: List<Note>,
   pub readonly lifts: List<Lift> = [],
 }
-  // Every pitch is kept: each note still starts and ends when it did.
-  claim every written in @original {
-    any note in @notes { note.key == written.key and note.start == written.start }
-  }
-  claim every written in @original {
-    any note in @notes { note.key == written.key and note.end == written.end }
-  }
-
-  // In between, its key is up only during a lift that's listed.
-  claim every key: Int, time: Int {
-    if is_down(@original, key, time) {
-      is_down(@notes, key, time)
-        or any lift in @lifts { lift.key == key and lift.release <= time < lift.press }
-    }
-  }
-
-  // No pitch is added.
-  claim every key: Int, time: Int {
-    if is_down(@notes, key, time) { is_down(@original, key, time) }
-  }
-
-  // The keys never all come up together, unless they did in the original.
-  claim every time: Int {
-    if is_held_through(@original, time) { is_held_through(@notes, time) }
-  }
+  claim keeps_pitches(@original, @notes, @lifts)
+  claim keeps_chords(@original, @notes)
+  claim are_apart(@notes)
 
 pub fn Revision.new(played: Performance) -> Revision {
-  claim result.original == played.notes
+  claim result.original == played.notes and result.notes == played.notes and result.lifts.is_empty()
 
   Revision { original: proof_only(played.notes), notes: played.notes }
 }
@@ -60,4 +63,12 @@ pub fn Revision.lift(edit self, lifted: Size, anchor: Size, release: Millis, pre
   @notes[lifted].end = release
   @notes.push(Note { ..note, start: press })
   @lifts.push(Lift { key: note.key, release, press, anchor: @notes[anchor].key })
+}
+
+// The performance that following the suggestions would give.
+pub fn Revision.performance(self) -> Performance {
+  claim keeps_pitches(@original, result.notes, @lifts)
+  claim keeps_chords(@original, result.notes)
+
+  Performance(@notes)
 }
