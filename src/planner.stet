@@ -31,6 +31,26 @@ type Planner {
   next_release: Int = 0,  // No key is lifted before this.
   turn_ends: Int = 0,  // Before this, a key is lifted only if it can't wait.
 }
+  // The keys that are down on the transport are those of the notes in `down`.
+  claim @down.all_distinct(index => index)
+  claim every index in @down {
+    @revision.notes.get(index) is some(note)
+      and note.end > @transport.now
+      and @transport.voices[note.key].is_playing(note)
+  }
+  claim every voice in @transport.voices {
+    voice.released_at <= @transport.now or any index in @down {
+      @revision.notes.get(index) is some(note) and voice.is_playing(note)
+    }
+  }
+
+  // The rest of a lifted note is new, and hasn't been pressed.
+  claim @lifted.all_distinct(lifted => lifted.rest)
+  claim every lifted in @lifted {
+    @revision.original.size <= lifted.rest < @revision.notes.size
+      and not @down.has(lifted.rest)
+      and @revision.notes[lifted.rest].start >= @transport.now
+  }
 
 // A key that's up: the note that it will come back with, and the one that sounds until then.
 data Lifted { rest: Size, anchor: Size }
@@ -53,6 +73,11 @@ pub fn stagger(played: Performance, machine: Machine, pace: Pace) -> Revision {
 
   reserves = lookahead.reserves(played.notes, machine)
   for index, note in played.notes {
+    invariant planner.revision.original == played.notes and planner.is_settled()
+    invariant every later in played.notes[index..] { planner.transport.now <= later.start }
+    invariant every held in planner.down { held < index or held >= played.notes.size }
+    invariant planner.transport.now <= played.end()
+
     planner.play_until(note.start)
     planner.press(index)
     planner.reserved[note.key] = reserves[index]
@@ -62,35 +87,91 @@ pub fn stagger(played: Performance, machine: Machine, pace: Pace) -> Revision {
   planner.revision
 }
 
+// Whether every lifted key that's due has been pressed again.
+spec fn Planner.is_settled(self) -> Bool {
+  every lifted in @lifted { @revision.notes[lifted.rest].start > @transport.now }
+}
+
 fn Planner.press(edit self, index: Size) {
+  proved require index < @revision.notes.size and @revision.notes[index].start == @transport.now
+  proved require not @down.has(index), every lifted in @lifted { lifted.rest != index }
+  claim @down == old @down + [index] and @lifted == old @lifted
+  claim @revision == old @revision and @transport.now == old @transport.now
+  claim never panics
+
   note = @revision.notes[index]
   @transport.press(note.key, note.end)
   @down.push(index)
 }
 
 fn Planner.play_until(edit self, end: Millis) {
+  proved require @is_settled()
   claim @revision.original == old @revision.original
+  claim @is_settled() and @transport.now == max(end, old @transport.now)
+  claim every index in @down { (old @down).has(index) or index >= @revision.original.size }
 
   while @transport.now < end {
-    var stop = min(@lift_if_due(), end)
-    for lifted in @lifted { stop = min(stop, @revision.notes[lifted.rest].start) }
-    now = @transport.advance(stop).end
+    invariant @revision.original == old @revision.original
+    invariant @is_settled() and old @transport.now <= @transport.now <= max(end, old @transport.now)
+    invariant every index in @down { (old @down).has(index) or index >= @revision.original.size }
 
-    @down.retain(index => @revision.notes[index].end > now)
-    while @lifted.find_where(lifted => @revision.notes[lifted.rest].start == now) is some(at) {
-      @press(@lifted.remove(at).rest)
-    }
+    look_again = @lift_if_due()
+    @advance(min(look_again, end))
+    @press_lifted()
+  }
+}
+
+// Moves on to `limit`, or less far if something happens first.
+fn Planner.advance(edit self, limit: Millis) {
+  proved require @is_settled() and @transport.now < limit
+  claim @revision == old @revision and old @transport.now < @transport.now <= limit
+  claim every index in @down { (old @down).has(index) }
+  claim never panics
+
+  var stop = limit
+  for at, lifted in @lifted {
+    invariant @transport.now < stop <= limit
+    invariant every earlier in @lifted[..at] { stop <= @revision.notes[earlier.rest].start }
+
+    stop = min(stop, @revision.notes[lifted.rest].start)
+  }
+
+  now = @transport.advance(stop).end
+  @down.retain(index => @revision.notes[index].end > now)
+}
+
+// Presses the lifted keys that are due.
+fn Planner.press_lifted(edit self) {
+  claim @is_settled() and @revision == old @revision and @transport.now == old @transport.now
+  claim every index in @down { (old @down).has(index) or index >= @revision.original.size }
+  claim never panics
+
+  now = @transport.now
+  while @lifted.find_where(lifted => @revision.notes[lifted.rest].start == now) is some(at) {
+    invariant @revision == old @revision and @transport.now == now
+    invariant every index in @down { (old @down).has(index) or index >= @revision.original.size }
+
+    @press(@lifted.remove(at).rest)
   }
 }
 
 // Lifts the first key whose turn has come and that has an anchor. Returns when to look again.
 fn Planner.lift_if_due(edit self) -> Int {
+  proved require @is_settled() and @transport.now < max_millis
+  claim @is_settled() and result > @transport.now and @transport.now == old @transport.now
+  claim every index in @down { (old @down).has(index) }
   claim @revision.original == old @revision.original
 
   now = @transport.now
   needs = @down.filter_map(index => @need(index)).sorted_by(need => need.latest)
+  prove every need in needs {
+    @down.has(need.note) and need.earliest > @revision.notes[need.note].start
+  }
+
   var look_again = max_millis
   for at, due in @turn_times(needs) {
+    invariant identical(self, old self) and look_again > now
+
     if due > now {
       look_again = min(look_again, due)
     } else if @try_lift(needs[at]) {
@@ -105,6 +186,8 @@ fn Planner.lift_if_due(edit self) -> Int {
 
 // When to lift each key, so that its turn is over before the next one's has to begin.
 fn Planner.turn_times(self, needs: [Need]) -> List<Int> {
+  claim result.size == needs.size and every at, need in needs { result[at] >= need.earliest }
+
   var times = List.filled(needs.size, 0), next_turn = Int.max_value()
   for at, need in reverse needs {
     next_turn = min(need.latest, next_turn - need.turn)
@@ -124,6 +207,11 @@ fn Planner.make_room_for(edit self, waiting: [Need]) {
 }
 
 fn Planner.need(self, index: Size) -> Need? {
+  proved require @down.has(index)
+  claim if result is some(need) {
+    need.note == index and need.earliest > @revision.notes[index].start
+  }
+
   note = @revision.notes[index]
   strip = @transport.voices[note.key].strip
   now = @transport.now
@@ -162,6 +250,11 @@ fn Planner.gap(self, index: Size, until_home: Int) -> Int {
 
 // Returns false if the key is another's anchor, or no other can sound through the shortest lift.
 fn Planner.try_lift(edit self, need: Need) -> Bool {
+  proved require @down.has(need.note) and @revision.notes[need.note].start < @transport.now
+  proved require @is_settled()
+  claim @is_settled() and @transport.now == old @transport.now
+  claim every index in @down { (old @down).has(index) }
+  claim if result { @next_release > @transport.now } else { identical(self, old self) }
   claim @revision.original == old @revision.original
 
   if @lifted.any(lifted => lifted.anchor == need.note) { return false }
@@ -178,6 +271,7 @@ fn Planner.try_lift(edit self, need: Need) -> Bool {
 
   @revision.lift(need.note, anchor, now, press)
   @transport.release(note.key)
+  @down.retain(index => index != need.note)
   @lifted.push(Lifted { rest: @revision.notes.size - 1, anchor })
   @next_release = now + @pace
   @turn_ends = min(now + need.turn, press + @pace)

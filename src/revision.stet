@@ -46,6 +46,12 @@ pub type Revision {
   claim keeps_chords(@original, @notes)
   claim are_apart(@notes)
 
+  // Each of the original notes keeps its index.
+  claim @original.size <= @notes.size
+  claim every index, written in @original {
+    @notes[index].key == written.key and @notes[index].start == written.start
+  }
+
 pub fn Revision.new(played: Performance) -> Revision {
   claim result.original == played.notes and result.notes == played.notes and result.lifts.is_empty()
 
@@ -54,9 +60,11 @@ pub fn Revision.new(played: Performance) -> Revision {
 
 // Splits the note at index `lifted`. Its first part keeps that index, and the rest goes at the end.
 pub fn Revision.lift(edit self, lifted: Size, anchor: Size, release: Millis, press: Millis) {
-  require lifted < @notes.size, anchor < @notes.size, @notes[lifted].key != @notes[anchor].key
-  require @notes[lifted].start < release < press < @notes[lifted].end
-  require @notes[anchor].start < release, press < @notes[anchor].end
+  proved require lifted < @notes.size,
+    anchor < @notes.size,
+    @notes[lifted].key != @notes[anchor].key
+  proved require @notes[lifted].start < release < press < @notes[lifted].end
+  proved require @notes[anchor].start < release, press < @notes[anchor].end
   claim @original == old @original
 
   note = @notes[lifted]

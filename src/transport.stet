@@ -116,6 +116,7 @@ pub fn Transport.release(edit self, key: Pitch) {
 // Moves on to `limit`, or less far if a sounding key comes up or runs out first.
 pub fn Transport.advance(edit self, limit: Millis) -> Span {
   require @now < limit
+  claim never panics
   claim result.start == old @now and result.end == @now and @now <= limit
 
   // The span has the voices that were sounding, and their number sets its speed.
@@ -153,6 +154,7 @@ pub fn Transport.advance(edit self, limit: Millis) -> Span {
     }
   }
 
+  proof pigeonhole_in_range(@engaged, key => key, 0, key_count)
   start = @now
   speed = shaft_speed(@drag, u8(@engaged.size))
   sounding = @engaged.map(key => @voices[key])
