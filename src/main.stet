@@ -77,15 +77,13 @@ fn stagger(session: Session, settings: Stagger) {
   // The rules on suggestions hold of the score that's saved, and of the one that's replayed.
   claim before score.write(saved) {
     any planner.stagger(_, _, _) returned suggested {
-      revision.keeps_pitches(session.played.notes, saved.notes, suggested.lifts)
-        and revision.keeps_chords(session.played.notes, saved.notes)
+      revision.keeps_rules(session.played.notes, saved.notes, suggested.lifts)
     }
   }
 
   claim before report.list_lifts(lifts) {
     any playback.find_cuts(replayed, _) returned _ {
-      revision.keeps_pitches(session.played.notes, replayed.notes, lifts)
-        and revision.keeps_chords(session.played.notes, replayed.notes)
+      revision.keeps_rules(session.played.notes, replayed.notes, lifts)
     }
   }
 

@@ -52,6 +52,20 @@ type Planner {
       and @revision.notes[lifted.rest].start >= @transport.now
   }
 
+  // Each lift that isn't over is in `lifted`, with an anchor that's down until it is.
+  claim every lifted in @lifted {
+    @revision.notes.get(lifted.anchor) is some(anchor)
+      and @revision.notes.get(lifted.rest) is some(rest)
+      and anchor.start <= @transport.now
+      and rest.start <= anchor.end
+  }
+  claim every lift in @revision.lifts {
+    lift.press <= @transport.now or any lifted in @lifted {
+      @revision.notes.get(lifted.anchor)?.key == lift.anchor
+        and @revision.notes.get(lifted.rest)?.start == lift.press
+    }
+  }
+
 // A key that's up: the note that it will come back with, and the one that sounds until then.
 data Lifted { rest: Size, anchor: Size }
 

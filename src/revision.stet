@@ -13,7 +13,7 @@ spec fn is_held_through(notes: [Note], time: Int) -> Bool {
 }
 
 // Every pitch is kept, and none is added.
-pub spec fn keeps_pitches(original: [Note], revised: [Note], lifts: [Lift]) -> Bool {
+spec fn keeps_pitches(original: [Note], revised: [Note], lifts: [Lift]) -> Bool {
   // Each note still starts and ends when it did.
   (every written in original {
     (any note in revised { note.key == written.key and note.start == written.start })
@@ -31,10 +31,25 @@ spec fn is_lifted(lifts: [Lift], key: Int, time: Int) -> Bool {
 }
 
 // The keys never all come up together, unless they did in the original.
-pub spec fn keeps_chords(original: [Note], revised: [Note]) -> Bool {
+spec fn keeps_chords(original: [Note], revised: [Note]) -> Bool {
   every time: Int {
     if is_held_through(original, time) { is_held_through(revised, time) }
   }
+}
+
+// The key to keep holding is another one, and it's down from before the release until the press.
+spec fn keeps_anchors(revised: [Note], lifts: [Lift]) -> Bool {
+  every lift in lifts {
+    lift.anchor != lift.key and lift.release < lift.press and any note in revised {
+      note.key == lift.anchor and note.start < lift.release and lift.press <= note.end
+    }
+  }
+}
+
+pub spec fn keeps_rules(original: [Note], revised: [Note], lifts: [Lift]) -> Bool {
+  keeps_pitches(original, revised, lifts)
+    and keeps_chords(original, revised)
+    and keeps_anchors(revised, lifts)
 }
 
 pub type Revision {
@@ -42,8 +57,7 @@ pub type Revision {
   pub readonly notes: List<Note>,
   pub readonly lifts: List<Lift> = [],
 }
-  claim keeps_pitches(@original, @notes, @lifts)
-  claim keeps_chords(@original, @notes)
+  claim keeps_rules(@original, @notes, @lifts)
   claim are_apart(@notes)
 
   // Each of the original notes keeps its index.
@@ -65,6 +79,10 @@ pub fn Revision.lift(edit self, lifted: Size, anchor: Size, release: Millis, pre
     @notes[lifted].key != @notes[anchor].key
   proved require @notes[lifted].start < release < press < @notes[lifted].end
   proved require @notes[anchor].start < release, press < @notes[anchor].end
+  proved require every earlier in @lifts {
+    earlier.anchor != @notes[lifted].key or earlier.press <= release
+  }
+
   claim @original == old @original
 
   note = @notes[lifted]
@@ -75,8 +93,7 @@ pub fn Revision.lift(edit self, lifted: Size, anchor: Size, release: Millis, pre
 
 // The performance that following the suggestions would give.
 pub fn Revision.performance(self) -> Performance {
-  claim keeps_pitches(@original, result.notes, @lifts)
-  claim keeps_chords(@original, result.notes)
+  claim keeps_rules(@original, result.notes, @lifts)
 
   Performance(@notes)
 }
