@@ -1,7 +1,7 @@
 // What the planner needs to know about notes that haven't been played yet.
 
 import ./keys { Pitch, key_count }
-import ./performance { Millis, Note }
+import ./performance { Millis, Note, are_apart, are_in_order }
 import ./transport { Machine }
 
 // Of the notes up to one that starts at `start`: the key and the end of the one that ends last, and
@@ -38,10 +38,18 @@ pub fn Company.lasts_until(self, key: Pitch, time: Int) -> Millis {
 // For each note, how many milliseconds of tape it should leave for the next notes on its key,
 // because they come too soon for the spring. A quarter of a strip is the most that's kept, which
 // gives a long note time to wait for a lift of its own.
-pub fn reserves(notes: [Note], machine: Machine) -> List<Int> {
-  var reserved = List.filled(notes.size, 0)
+pub fn reserves(notes: [Note], machine: Machine) -> List<Millis> {
+  proved require are_in_order(notes), are_apart(notes)
+  claim result.size == notes.size
+  claim never panics
+
+  var reserved: List<Millis> = List.filled(notes.size, 0)
   var following: [Size?; key_count] = [none; key_count]
   for index, note in reverse notes {
+    invariant every key in 0..key_count {
+      if following[key] is some(at) { index <= at < notes.size and notes[at].key == key }
+    }
+
     if following[note.key] is some(at) {
       next = notes[at]
       wanted = min(next.end - next.start + reserved[at], machine.strip_lengths[note.key] / 4)

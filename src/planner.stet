@@ -27,7 +27,7 @@ type Planner {
   revision: Revision,
   down: List<Size> = [],
   lifted: List<Lifted> = [],
-  reserved: [Int; key_count] = [0; key_count],  // The tape that each key's note should end with.
+  reserved: [Millis; key_count] = [0; key_count],  // The tape that each key's note should end with.
   next_release: Int = 0,  // No key is lifted before this.
   turn_ends: Int = 0,  // Before this, a key is lifted only if it can't wait.
 }
@@ -70,11 +70,16 @@ type Planner {
 data Lifted { rest: Size, anchor: Size }
 
 // A note that needs to be lifted. `turn` is how long the next lift should wait for it.
-data Need { note: Size, earliest: Int, latest: Int, turn: Int }
+data Need { note: Size, earliest: Millis, latest: Deadline, turn: Pace }
+
+// A deadline may have passed before the performance began.
+type Deadline = Int where -max_millis <= it <= max_millis
 
 pub fn stagger(played: Performance, machine: Machine, pace: Pace) -> Revision {
   // So all that's claimed of a Revision holds between the suggestions and this performance.
   claim result.original == played.notes
+  claim terminates
+  claim never panics
 
   if playback.find_cuts(played, machine).is_empty() { return Revision(played) }
 
@@ -172,11 +177,13 @@ fn Planner.press_lifted(edit self) {
 // Lifts the first key whose turn has come and that has an anchor. Returns when to look again.
 fn Planner.lift_if_due(edit self) -> Int {
   proved require @is_settled() and @transport.now < max_millis
+  claim never panics
   claim @is_settled() and result > @transport.now and @transport.now == old @transport.now
   claim every index in @down { (old @down).has(index) }
   claim @revision.original == old @revision.original
 
   now = @transport.now
+  proof pigeonhole_in_range(@down, index => @revision.notes[index].key, 0, key_count)
   needs = @down.filter_map(index => @need(index)).sorted_by(need => need.latest)
   prove every need in needs {
     @down.has(need.note) and need.earliest > @revision.notes[need.note].start
@@ -200,10 +207,16 @@ fn Planner.lift_if_due(edit self) -> Int {
 
 // When to lift each key, so that its turn is over before the next one's has to begin.
 fn Planner.turn_times(self, needs: [Need]) -> List<Int> {
+  proved require needs.size <= key_count
+  claim never panics
   claim result.size == needs.size and every at, need in needs { result[at] >= need.earliest }
 
   var times = List.filled(needs.size, 0), next_turn = Int.max_value()
   for at, need in reverse needs {
+    invariant next_turn >= -(needs.size - at) * max_millis
+    invariant times.size == needs.size
+      and every later in at..needs.size { times[later] >= needs[later].earliest }
+
     next_turn = min(need.latest, next_turn - need.turn)
     soonest = max(max(need.earliest, @next_release), min(@turn_ends, need.latest))
     times[at] = max(next_turn, soonest)
@@ -222,6 +235,7 @@ fn Planner.make_room_for(edit self, waiting: [Need]) {
 
 fn Planner.need(self, index: Size) -> Need? {
   proved require @down.has(index)
+  claim never panics
   claim if result is some(need) {
     need.note == index and need.earliest > @revision.notes[index].start
   }
@@ -269,6 +283,7 @@ fn Planner.try_lift(edit self, need: Need) -> Bool {
   claim @is_settled() and @transport.now == old @transport.now
   claim every index in @down { (old @down).has(index) }
   claim if result { @next_release > @transport.now } else { identical(self, old self) }
+  claim never panics
   claim @revision.original == old @revision.original
 
   if @lifted.any(lifted => lifted.anchor == need.note) { return false }

@@ -107,6 +107,7 @@ pub fn play<E>(
 
 pub fn find_cuts(played: Performance, machine: Machine) -> List<Cut> {
   claim motion.lists_cuts(result, played.notes, machine)
+  claim never panics
 
   play(played, machine, performance.max_millis, (take _span) => {})
 }

@@ -84,6 +84,7 @@ pub fn Revision.lift(edit self, lifted: Size, anchor: Size, release: Millis, pre
   }
 
   claim @original == old @original
+  claim never panics
 
   note = @notes[lifted]
   @notes[lifted].end = release
