@@ -1,5 +1,6 @@
 // Reads the musician's files.
 
+import file_details
 import io
 import ./keys
 import ./midi
@@ -44,11 +45,19 @@ pub fn read_tones(folder: Path) -> List<Tone> {
 
 // Fails if writing to `out` would replace an input, or add to the tones.
 pub fn protect(performance: Path, tones: Path, out: Path) {
+  claim if succeeds { io.is_same_file(out, performance) returned false }
+  claim if succeeds {
+    any file_details.resolve_link(link) returned target {
+      link == out and io.is_within(target, tones) returned false
+    }
+  }
+
   if io.is_same_file(out, performance) {
     fail bad_input(out, "the output can't be the performance")
   }
 
-  if io.is_within(out, tones) {
+  // A save follows a link even if it leads to nothing yet, which `is_within` alone wouldn't see.
+  if io.is_within(file_details.resolve_link(out), tones) {
     fail bad_input(out, "the output can't be in the folder of tones")
   }
 }

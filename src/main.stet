@@ -6,6 +6,7 @@ import system
 import ./inputs { BadInput }
 import ./mechanism { Spring }
 import ./mixer
+import ./motion
 import ./performance { Performance }
 import ./planner
 import ./playback
@@ -62,7 +63,19 @@ fn load(options: Options, performance: cli.File, tones: cli.File) -> Session {
   Session { played, tapes: dubbed, machine }
 }
 
+fn list_cuts(session: Session) {
+  claim before report.list_cuts(cuts) {
+    motion.lists_cuts(cuts, session.played.notes, session.machine)
+  }
+
+  io.write_stdout(report.list_cuts(playback.find_cuts(session.played, session.machine)))
+}
+
 fn render(session: Session, settings: Render) {
+  claim before report.list_cuts(cuts) {
+    motion.lists_cuts(cuts, session.played.notes, session.machine)
+  }
+
   var summary = ""
   io.save_or_print(settings.out.path(), add => {
     rendered = mixer.render(session.played, session.machine, session.tapes, settings.volume, add)
@@ -87,6 +100,12 @@ fn stagger(session: Session, settings: Stagger) {
     }
   }
 
+  claim before report.list_cuts(cuts) {
+    any revision.Revision.performance(_) returned revised {
+      motion.lists_cuts(cuts, revised.notes, session.machine)
+    }
+  }
+
   suggested = planner.stagger(session.played, session.machine, settings.pace.units)
   revised = suggested.performance()
   if settings.out is some(out) {
@@ -98,15 +117,22 @@ fn stagger(session: Session, settings: Stagger) {
 }
 
 fn run(options: Options) {
+  // Nothing is written until its path has been compared with the inputs that were read.
+  claim never uses files except [files.read, io.save_or_print]
+  claim before io.save_or_print(out, _) {
+    any inputs.protect(performance, tones, checked) returned _ {
+      out == checked
+        and (every inputs.read_performance(path) returned _ { path == performance })
+        and (every inputs.read_tones(path) returned _ { path == tones })
+    }
+  }
+
   match options.command {
     :render(performance, tones, settings) => {
       inputs.protect(performance.path(), tones.path(), settings.out.path())
       render(load(options, performance, tones), settings)
     }
-    :cuts(performance, tones) => {
-      session = load(options, performance, tones)
-      io.write_stdout(report.list_cuts(playback.find_cuts(session.played, session.machine)))
-    }
+    :cuts(performance, tones) => list_cuts(load(options, performance, tones))
     :stagger(performance, tones, settings) => {
       if settings.out is some(out) { inputs.protect(performance.path(), tones.path(), out.path()) }
       stagger(load(options, performance, tones), settings)

@@ -37,3 +37,32 @@ expect_text err 'no such file or folder'
 
 expect_exit 0 "$PROGRAM" --help
 expect_text out usage
+
+# No link lets an output replace an input, or add to the tones.
+cp "$examples/hymn.txt" piece.txt
+ln -s piece.txt piece-link
+ln piece.txt piece-hard-link
+ln -s tones tones-link
+ln -s tones/C4.wav tone-link
+ln -s tones/D4.wav new-tone-link
+ln -s new-tone-link link-to-link
+ln -s later.out later-link
+ln tones/C4.wav tone-hard-link
+cksum piece.txt tones/* > before
+for command in render stagger; do
+  for output in piece-link piece-hard-link; do
+    expect_exit 1 "$PROGRAM" $command piece.txt tones -o $output
+    expect_text err "can't be the performance"
+  done
+
+  for output in tones-link/C4.wav tone-link new-tone-link link-to-link; do
+    expect_exit 1 "$PROGRAM" $command piece.txt tones -o $output
+    expect_text err "can't be in the folder of tones"
+  done
+
+  expect_exit 0 "$PROGRAM" $command piece.txt tones -o tone-hard-link
+  expect_exit 0 "$PROGRAM" $command piece.txt tones -o later-link
+  rm later.out
+done
+
+cksum piece.txt tones/* | cmp - before
