@@ -2,7 +2,9 @@
 import server/scenarios {
   CommandResult, check_all_or_nothing, read_file, read_file_bytes, run_command, write_file,
 }
-import ./sketches { midi_file, wav_file }
+import ./keys
+import ./performance { Note }
+import ./sketches { Stroke, is_down, midi_file, notes_of, wav_file }
 import ./wav
 
 // Each key of a C major triad has a steady tone that lasts one second.
@@ -131,6 +133,59 @@ test "stagger prints its suggestions, and writes a score that isn't cut" with sc
       1.050 0.450 G4
 
       """
+  })
+}
+
+// Reads a time such as 1.250.
+fn millis_in(word: Str) -> Int {
+  word.replace(".", "").to_int() else panic("{word} isn't a time")
+}
+
+fn key_in(word: Str) -> keys.Pitch { keys.parse(word) else panic("{word} isn't a key") }
+
+// The words of each line that has a time of less than a second in it.
+fn rows_of(text: Str) -> List<List<Text>> {
+  text.lines().filter(line => line.contains("0.")).map(line => line.words().map(word => "{word}"))
+}
+
+test "following the printed suggestions gives the saved score, and the printed cuts" (
+  strokes: List<Stroke>,
+) with scenarios {
+  written =
+    notes_of(strokes) + [Note { key: 60, start: 0, end: 50 }, Note { key: 64, start: 0, end: 50 }]
+  with_tool(() => {
+    lines = written.map(
+      note => "{F64(note.start) / 1000.0} {F64(note.end - note.start) / 1000.0} {keys.name(note.key)}"
+    )
+    write_file("piece.txt", lines.join("\n"))
+    keyboard = "tones --strip 0.02 --spring 4 --drag 10"
+    printed = run_command("stagger piece.txt {keyboard} --pace 0.002 -o new.txt").stdout
+    (suggestions, still_cut) = printed.cut_text("\n\n")
+    expect still_cut == run_command("cuts new.txt {keyboard}").stdout
+
+    saved = rows_of(read_file("new.txt") else panic("it wasn't saved")).map(row => {
+      Note {
+        key: key_in(row[2]),
+        start: millis_in(row[0]),
+        end: millis_in(row[0]) + millis_in(row[1]),
+      }
+    })
+
+    var lifted = List<Note>()
+    for row in rows_of(suggestions) {
+      gap = Note { key: key_in(row[0]), start: millis_in(row[1]), end: millis_in(row[2]) }
+      expect saved.any(
+        held => held.key == key_in(row[3]) and held.start < gap.start and gap.end <= held.end
+      )
+      lifted.push(gap)
+    }
+
+    for key in 60..=64 {
+      for time in 0..140 {
+        expect is_down(saved, key, time)
+          == (is_down(written, key, time) and not is_down(lifted, key, time))
+      }
+    }
   })
 }
 

@@ -1,3 +1,4 @@
+import random
 import ./model
 import ./performance { Note }
 import ./playback
@@ -122,4 +123,52 @@ test "without drag, suggestions never cut a note that had enough tape" (
   for cut in model.run(stagger(played, machine, pace).notes, machine).cuts {
     expect cut_before.any(was => was.note.key == cut.note.key and was.at <= cut.at < was.note.end)
   }
+}
+
+// Chords of up to 128 keys, some of them for a minute, which overlap and are often struck again.
+fn whole_keyboard_piece(edit rng: random.Rng) -> List<Note> {
+  var notes = List<Note>(), start = 0
+  for _ in 0..6 {
+    size = [1, 2, 4, 10, 40, 128][rng.below(6)]
+    lowest = rng.below(129 - size)
+    hold = 1 + rng.below([300, 9000, 60_000][rng.below(3)])
+    for key in lowest..lowest + size {
+      spread = rng.below(2) * rng.below(200)
+      notes.push(note(key, start + spread, start + spread + hold))
+    }
+
+    start += [hold, hold + rng.below(500), rng.below(hold)][rng.below(3)]
+  }
+
+  notes
+}
+
+test "on the whole keyboard, suggestions keep the pace and their anchors are heard" (seed: u64) {
+  set_time_limit(120s)
+  var rng = random.new(seed)
+  var machine = uniform(8000, drag: [0, 20, 1000][rng.below(3)], spring: [1, 3, 16][rng.below(3)])
+  for edit length in machine.strip_lengths {
+    if rng.below(4) == 0 { length = rng.below(8000) }
+  }
+
+  pace = [10, 50, 400][rng.below(3)]
+  suggested = stagger(Performance(whole_keyboard_piece(edit rng)), machine, pace)
+  cuts = playback.find_cuts(suggested.performance(), machine)
+  for at, lift in suggested.lifts {
+    expect lift.press - lift.release >= pace
+    expect at == 0 or lift.release - suggested.lifts[at - 1].release >= pace
+
+    // The anchor is proved to be down, so it's heard unless it has run out.
+    expect not cuts.any(
+      cut => cut.note.key == lift.anchor and cut.at < lift.press and lift.release < cut.note.end
+    )
+  }
+}
+
+test "a chord is saved at the very end of the longest performance" {
+  expect cuts_left(chord(3, max_millis - 20_000, max_millis)) == 0
+}
+
+test "a pace that's as long as the longest performance leaves no time to lift a key" {
+  expect stagger(Performance(chord(3, 0, max_millis)), uniform(8000), max_millis).lifts == []
 }
