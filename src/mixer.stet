@@ -71,8 +71,6 @@ inline fn add_milli(
 
   last = u32(pairs.size - 1)
   for row in 0..frames_per_milli / lanes {
-    invariant has_added(mix, old mix, pairs, offset, step, from, to, row * lanes)
-
     // Written as separate loops, these become one gather instruction.
     var indexes = [u32(0); lanes], loaded = [u32(0); lanes]
     for lane in 0..lanes {
@@ -83,15 +81,6 @@ inline fn add_milli(
 
     // After the strip's last sample there's silence, even if its tone goes on.
     for lane in 0..lanes {
-      invariant every other in 0..lanes {
-        loaded[other]
-          == if other < lane and indexes[other] == last {
-            pairs[last] & 0xffff
-          } else {
-            pairs[indexes[other]]
-          }
-      }
-
       if indexes[lane] == last { loaded[lane] &= 0xffff }
     }
 

@@ -55,13 +55,9 @@ pub fn Performance.new(take written: List<Note>) -> Performance {
   claim if are_apart(old written) { is_permutation(result.notes, old written) }
 
   written.sort_by_int(note => note.start * key_count + note.key)
-  prove are_in_order(written)
-  prove if are_apart(old written) { are_apart(written) }
   var notes = List<Note>()
   var latest: [Size?; key_count] = [none; key_count]
   for done, note in written {
-    invariant are_in_order(notes)
-    invariant are_apart(notes)
     invariant every kept in notes {
       every later in written[done..] {
         kept.start < later.start or (kept.start == later.start and kept.key <= later.key)

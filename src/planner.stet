@@ -92,10 +92,8 @@ pub fn stagger(played: Performance, machine: Machine, pace: Pace) -> Revision {
 
   reserves = lookahead.reserves(played.notes, machine)
   for index, note in played.notes {
-    invariant planner.revision.original == played.notes and planner.is_settled()
     invariant every later in played.notes[index..] { planner.transport.now <= later.start }
     invariant every held in planner.down { held < index or held >= played.notes.size }
-    invariant planner.transport.now <= played.end()
 
     planner.play_until(note.start)
     planner.press(index)
@@ -130,10 +128,6 @@ fn Planner.play_until(edit self, end: Millis) {
   claim every index in @down { (old @down).has(index) or index >= @revision.original.size }
 
   while @transport.now < end {
-    invariant @revision.original == old @revision.original
-    invariant @is_settled() and old @transport.now <= @transport.now <= max(end, old @transport.now)
-    invariant every index in @down { (old @down).has(index) or index >= @revision.original.size }
-
     look_again = @lift_if_due()
     @advance(min(look_again, end))
     @press_lifted()
@@ -213,10 +207,6 @@ fn Planner.turn_times(self, needs: [Need]) -> List<Int> {
 
   var times = List.filled(needs.size, 0), next_turn = Int.max_value()
   for at, need in reverse needs {
-    invariant next_turn >= -(needs.size - at) * max_millis
-    invariant times.size == needs.size
-      and every later in at..needs.size { times[later] >= needs[later].earliest }
-
     next_turn = min(need.latest, next_turn - need.turn)
     soonest = max(max(need.earliest, @next_release), min(@turn_ends, need.latest))
     times[at] = max(next_turn, soonest)

@@ -59,7 +59,7 @@ fn Playback.advance(edit self, limit: Millis) -> Span {
   spec listed = @transport.cuts
   span = @transport.advance(limit)
   proof down_until_released(before, @played.notes, @pressed, span.start, span.end)
-  proof speed_of_span(span, before)
+  proof span_has_one_voice_for_each_key(span, before)
   prove every time in span.start..=span.end {
     is_as_predicted(before, @played.notes, @machine, span, time)
   } by {

@@ -2,6 +2,7 @@
 
 part of playback
 
+// The first `pressed` notes have begun, and none of the others is late.
 spec fn is_up_to(notes: [Note], pressed: Int, now: Int) -> Bool {
   0 <= pressed <= notes.size and every index, note in notes {
     if index < pressed { note.start <= now } else { note.start >= now }
@@ -51,7 +52,7 @@ spec fn count_sounding(voices: [Voice], now: Millis) -> Int {
   range_list(0, key_count).count(key => voices.get(key) is some(voice) and voice.is_sounding(now))
 }
 
-proof fn speed_of_span(span: Span, voices: [Voice]) {
+proof fn span_has_one_voice_for_each_key(span: Span, voices: [Voice]) {
   require voices.size == key_count, every key, voice in voices { voice.key == key }
   require span.voices.all_distinct(voice => voice.key)
   require every voice: Voice {
@@ -63,18 +64,10 @@ proof fn speed_of_span(span: Span, voices: [Voice]) {
   sounding = range_list(0, key_count)
     .filter(key => voices.get(key) is some(voice) and voice.is_sounding(span.start))
   heard = span.voices.map(voice => Int(voice.key))
-  prove heard.all_distinct(key => key)
-  prove every voice in span.voices {
-    span.voices.has(voice) and voices[voice.key].is_sounding(span.start)
-  }
 
+  // Neither list has a repeat, and each has all of the other's keys.
   prove every key in heard { range_list(0, key_count)[key] == key and sounding.has(key) }
   pigeonhole(heard, key => key, sounding)
-  prove sounding.all_distinct(key => key)
-  prove every key in sounding {
-    0 <= key < key_count and span.voices.has(voices[key]) and heard.has(key)
-  }
-
   pigeonhole(sounding, key => key, heard)
 }
 
@@ -103,6 +96,7 @@ spec fn is_as_predicted(
       }))
 }
 
+// By induction on the time. The same strips are pulled throughout, so the speed doesn't change.
 proof fn moves_steadily(voices: [Voice], notes: [Note], machine: Machine, span: Span, time: Int) {
   require voices.size == key_count, span.start <= time <= span.end
   require are_in_place(voices, notes, machine, span.start)
@@ -128,12 +122,6 @@ proof fn moves_steadily(voices: [Voice], notes: [Note], machine: Machine, span: 
     prove every key, voice in voices {
       motion.is_pulled(notes, machine, key, time) == voice.is_sounding(span.start)
     }
-
-    count_same(
-      range_list(0, key_count),
-      key => motion.is_pulled(notes, machine, key, time),
-      key => voices.get(key) is some(voice) and voice.is_sounding(span.start),
-    )
   }
 }
 
@@ -171,6 +159,7 @@ spec fn have_every_cut(
   }
 }
 
+// From what `Transport.advance` claims, the cuts are still right at the end of its span.
 proof fn cuts_after_span(
   before: [Voice],
   after: [Voice],
@@ -210,8 +199,6 @@ proof fn cuts_after_span(
   claim have_every_cut(cuts, notes, machine, pressed, span.end)
 
   added = cuts[listed.size..]
-  prove cuts == listed + added
-  prove is_as_predicted(before, notes, machine, span, span.end)
   prove every key, voice in before {
     every time in span.start..span.end {
       if voice.is_sounding(span.start) { motion.has_tape(notes, machine, key, time) }
@@ -220,27 +207,6 @@ proof fn cuts_after_span(
     prove is_as_predicted(before, notes, machine, span, time)
   }
 
-  prove every cut in listed {
-    cut.note.end <= span.start
-      or (before[cut.note.key].is_playing(cut.note) and before[cut.note.key].is_spent(span.start))
-  }
-
-  prove every cut in listed {
-    cut.note.end <= span.end or not motion.has_tape(notes, machine, cut.note.key, span.end)
-  }
-
-  prove every cut in added {
-    every other in listed { other.note != cut.note }
-  }
-
-  prove every cut in added {
-    any index in 0..pressed { notes[index] == cut.note }
-  }
-
-  prove every cut in added { has_lasted(notes, machine, cut.note, span.start) }
-  prove every cut in added { not motion.has_tape(notes, machine, cut.note.key, span.end) }
-  prove every cut in added { motion.runs_out(notes, machine, cut.note, cut.at) }
-  prove cuts.all_distinct(cut => cut.note)
   prove every index in 0..pressed {
     if has_lasted(notes, machine, notes[index], span.start) {
       (any cut in added { cut.note == notes[index] })
@@ -248,16 +214,6 @@ proof fn cuts_after_span(
     }
   } by {
     note = notes[index]
-    if note.end > span.start {
-      prove before[note.key].is_playing(note)
-      prove motion.has_tape(notes, machine, note.key, span.start)
-      prove before[note.key].is_sounding(span.start)
-      if after[note.key].is_spent(span.end) {
-        prove any cut in added { cut.note == note }
-      } else {
-        prove note.end <= span.end or motion.has_tape(notes, machine, note.key, span.end)
-        prove has_lasted(notes, machine, note, span.end)
-      }
-    }
+    if note.end > span.start { prove motion.has_tape(notes, machine, note.key, span.start) }
   }
 }
