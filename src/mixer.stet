@@ -8,7 +8,7 @@ import ./keys
 import ./mechanism { Distance, Speed, tape_per_milli }
 import ./motion
 import ./performance { Millis, Performance }
-import ./playback
+import ./playback { Playback }
 import ./tapes { Tape, are_chained, fraction_bits, sample_of }
 import ./transport { Cut, Machine, Span, Voice }
 import ./wav
@@ -221,24 +221,20 @@ pub fn render<E>(
   proved require machine.has_strips_of(dubbed)
   claim if succeeds { motion.lists_cuts(result.cuts, played.notes, machine) }
 
-  end = played.end()
-  write(wav.header(1000 * frames_per_milli, end * frames_per_milli))
+  write(wav.header(1000 * frames_per_milli, played.end() * frames_per_milli))
 
-  var batch = List<Span>(), peak = 1
-  cuts = playback.play(played, machine, span_millis, (take span) => {
-    invariant every waiting in batch { playback.is_faithful(waiting, played.notes, machine) }
+  var playing = Playback(played, machine), peak = 1
+  while not playing.is_over() {
+    var batch = List<Span>()
+    while batch.size < spans_per_batch and not playing.is_over() {
+      batch.push(playing.next_span(span_millis))
+    }
 
-    is_last = span.end == end
-    batch.push(span)
-    if batch.size < spans_per_batch and not is_last { return }
-
-    for sound in parallel.map(batch, part => mix_span(part, dubbed, volume)) {
+    for sound in parallel.map(batch, span => mix_span(span, dubbed, volume)) {
       write(sound.bytes)
       peak = max(peak, sound.peak)
     }
+  }
 
-    batch.clear()
-  })
-
-  Rendered { cuts, highest_clean_volume: loudest * 100 / peak }
+  Rendered { cuts: playing.cuts(), highest_clean_volume: loudest * 100 / peak }
 }

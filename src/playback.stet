@@ -9,12 +9,14 @@ import ./performance { Millis, Note, Performance, is_down }
 import ./transport { Cut, Machine, Span, Transport, Voice }
 
 // A performance that's being played, of whose notes the first `pressed` have begun.
-type Playback {
+pub type Playback {
   played: read Performance,
   machine: ProofOnly<Machine>,
+  end: Millis,
   transport: Transport,
   pressed: Size = 0,
 }
+  claim @end == @played.end()
   claim @transport.drag == @machine.drag and @transport.spring == @machine.spring
   claim is_up_to(@played.notes, @pressed, @transport.now)
   claim hold_latest_notes(@transport.voices, @played.notes, @pressed)
@@ -37,6 +39,15 @@ pub spec fn is_faithful(span: Span, notes: [Note], machine: Machine) -> Bool {
             == motion.position(notes, machine, voice.key, time)
         })
     })
+}
+
+pub fn Playback.new(played: Performance, machine: Machine) -> Playback {
+  Playback {
+    played,
+    machine: proof_only(machine),
+    end: played.end(),
+    transport: Transport(machine),
+  }
 }
 
 fn Playback.press_next(edit self) {
@@ -73,41 +84,34 @@ fn Playback.advance(edit self, limit: Millis) -> Span {
   span
 }
 
-// Presses the keys that are due, and moves on to the next change, or at most to `limit`.
-fn Playback.next_span(edit self, limit: Millis) -> Span {
-  proved require @transport.now < limit
-  claim result.start == old @transport.now and result.end == @transport.now <= limit
+// Returns the next stretch of the performance, which may be a silence, and is at most `longest`.
+pub fn Playback.next_span(edit self, longest: Millis) -> Span {
+  proved require not @is_over() and longest > 0
+  claim result.start == old @transport.now and result.end == @transport.now
+  claim result.end - result.start <= longest
   claim is_faithful(result, @played.notes, @machine)
 
   while @played.notes.get(@pressed) is some(note) and note.start == @transport.now { @press_next() }
 
-  next_press = @played.notes.get(@pressed)?.start else limit
-  @advance(min(next_press, limit))
+  next_press = @played.notes.get(@pressed)?.start else @end
+  @advance(min(next_press, @transport.now + longest))
 }
 
-// Passes `listen` the whole performance in order, silences too, in spans of at most `longest`.
-// Returns the notes that were cut short, in order of when they ran out and then of key.
-pub fn play<E>(
-  played: Performance,
-  machine: Machine,
-  longest: Millis,
-  listen: fn(take Span) fails E,
-) -> List<Cut> {
-  require longest > 0
-  claim if succeeds { motion.lists_cuts(result, played.notes, machine) }
+pub fn Playback.is_over(self) -> Bool { @transport.now >= @end }
 
-  var playback = Playback { played, machine: proof_only(machine), transport: Transport(machine) }
-  end = played.end()
-  while playback.transport.now < end {
-    listen(playback.next_span(min(playback.transport.now + longest, end)))
-  }
+// The notes that were cut short, in order of when they ran out and then of key.
+pub fn Playback.cuts(self) -> List<Cut> {
+  proved require @is_over()
+  claim motion.lists_cuts(result, @played.notes, @machine)
 
-  playback.transport.cuts.sorted_by(cut => (cut.at, cut.note.key))
+  @transport.cuts.sorted_by(cut => (cut.at, cut.note.key))
 }
 
 pub fn find_cuts(played: Performance, machine: Machine) -> List<Cut> {
   claim motion.lists_cuts(result, played.notes, machine)
   claim never panics
 
-  play(played, machine, performance.max_millis, (take _span) => {})
+  var playing = Playback(played, machine)
+  while not playing.is_over() { _ = playing.next_span(performance.max_millis) }
+  playing.cuts()
 }

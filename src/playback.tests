@@ -29,7 +29,9 @@ test "jumping between events matches moving every strip every millisecond" (
   played = performance_of(strokes)
   machine = machine_of(build)
   var readings = List<Reading>(), reached = 0
-  cuts = play(played, machine, longest, (take span) => {
+  var playing = Playback(played, machine)
+  while not playing.is_over() {
+    span = playing.next_span(longest)
     expect span.start == reached and span.end - span.start <= longest
     reached = span.end
     for time in span.start..span.end {
@@ -38,9 +40,9 @@ test "jumping between events matches moving every strip every millisecond" (
         readings.push(Reading { time, key: voice.key, position, speed: span.speed })
       }
     }
-  })
+  }
 
   expected = model.run(played.notes, machine)
   expect readings == expected.readings and reached == played.end()
-  expect cuts == expected.cuts and find_cuts(played, machine) == expected.cuts
+  expect playing.cuts() == expected.cuts and find_cuts(played, machine) == expected.cuts
 }
