@@ -29,6 +29,12 @@ test "a file that can't be used says why" {
   ]) fails :damaged
   expect notes_in(["ffffff7f 903c40"]) fails :too_late
 
+  expect notes_in(["00 903c40  00"]) fails :truncated
+
+  // A note that starts after exactly 12 hours has no time to last.
+  expect notes_in(["848fac00 903c40"]) fails :too_late
+  expect notes_in(["848fab7f 903c40"]) == [note(60, 43_199_995, 43_199_996)]
+
   var file = midi_file(["00 903c40"])
   for size in 0..file.size { expect parse(file[..size]) fails :truncated }
   file[each(9, 12)] = 0xe7

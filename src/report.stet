@@ -41,3 +41,5 @@ pub fn clipping(volume: Int, highest_clean: Int) -> Text {
   if highest_clean == 0 { return "The sound is clipped. It needs quieter tones.\n" }
   "The sound is clipped. It wouldn't be with --volume {highest_clean}.\n"
 }
+
+expect clipping(1, 0) == "The sound is clipped. It needs quieter tones.\n"

@@ -3,6 +3,8 @@
 //   0    12   C3 E3 G3  # a comment
 //   1.5  0.25 F#4
 
+must not panic
+
 import ./keys
 import ./performance { Millis, Note, Performance, seconds }
 

@@ -14,6 +14,7 @@ test "a mistake is reported with its line" {
     mistake: :bad_time,
   }
 
+  expect parse([0xff, ' ', '1', ' ', 'C', '4']) fails BadLine { number: 1, mistake: :bad_time }
   expect parse("1 0 C4") fails BadLine { number: 1, mistake: :no_length }
   expect parse(each("43200 0.001 C4", "50000 1 C4")) fails BadLine { number: 1, mistake: :too_late }
   expect parse("0 1 C4 H4") fails BadLine { number: 1, mistake: :bad_key }

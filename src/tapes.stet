@@ -69,6 +69,11 @@ pub fn Tape.pairs_on_strip(self) -> [u32] {
 
 // Records the tone onto a key's strip, faster or slower so that it has that key's pitch.
 fn Tone.dub(self, key: Pitch, longest: Millis) -> Tape {
+  // The strip has every whole millisecond of the tone, up to the limit.
+  claim result.pairs == @pairs and result.length <= longest
+  claim result.length == longest
+    or (result.length + 1) * tape_per_milli * result.density > @pairs.size << fraction_bits
+
   density = density_for(@rate, key - @key)
   length = min((@pairs.size << fraction_bits) / (density * tape_per_milli), longest)
   Tape { pairs: @pairs, density, length }
@@ -84,6 +89,7 @@ fn density_for(rate: wav.Rate, semitones_up: Int) -> Density {
 // higher, since slowing a tone down makes it last longer.
 pub fn dub_all(tones: [Tone], longest: Millis) -> List<Tape> {
   require not tones.is_empty()
+  claim result.size == key_count and every tape in result { tape.length <= longest }
 
   List.filled_by(key_count, key => {
     nearest = tones.min_by(tone => ((tone.key - key).abs(), -tone.key)) else never
