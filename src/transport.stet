@@ -174,7 +174,7 @@ pub fn Transport.advance(edit self, limit: Millis) -> Span {
 
   spent = @engaged.filter(key => @voices[key].is_spent(@now))
   @cuts.extend(spent.map(key => @voices[key].cut(@now)))
-  @engaged = @engaged.filter(key => @voices[key].is_sounding(@now))
+  @engaged.retain(key => @voices[key].is_sounding(@now))
   Span { start, end: @now, speed, voices: sounding }
 }
 
