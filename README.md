@@ -58,23 +58,37 @@ can be 16, 24 or 32-bit integers, or 32-bit floats.
 ## How far it's checked
 
 Proved, for every input:
-- Each stretch of playing that's sent to the mixer lies between the ends of its strips, and no tape
-  is longer than its tone.
-- A key that's pressed during rewinding starts from where the spring has brought its tape.
-- More strips never make the shaft faster or stop it, and one strip runs at full speed.
-- Suggestions keep every pitch. Each note starts and ends as written, its key is up in between only
-  for a listed release, and no key is down where it wasn't before.
-- Suggestions never release all the held keys together: wherever you held a key through an instant,
-  some key is still held through it.
-- No WAV or MIDI file can crash its decoder.
+- **The strips move as src/motion.stet says.** That's a short model, which moves every strip every
+  millisecond. So a key that's pressed during rewinding starts from where the spring has brought its
+  tape, whatever the other keys did meanwhile. More strips never make the shaft faster or stop it,
+  and one strip runs at full speed.
+- **Every note that runs out of tape is listed,** once and with the time when it did, and no other
+  note is. That holds for all three commands, up to the list that's handed over for printing.
+- **No strip is played beyond either end.** What the mixer adds for a strip is exactly a faded,
+  linear interpolation of the samples that are on it, with silence after the last. If the tone goes
+  on, as with `--strip`, its next sample is loaded along with the last, and is dropped unheard.
+- **Suggestions keep every pitch.** Each note starts and ends as written, its key is up in between
+  just for the listed releases, and no key is down where it wasn't before.
+- **Suggestions never release all the held keys together.** Wherever you held a key through an
+  instant, some key is still held through it. The key to keep holding is another key, and it's down
+  from before the release until the press. These rules on suggestions hold of the notes that are
+  handed over to be saved, and of those that are replayed to find what's still cut.
+- The notes that were read are put in order with no overlap on a key, and the same keys are down.
+- Reading a WAV file, a MIDI file or a score can't crash, and nor can finding cuts, planning
+  releases or mixing a stretch of sound, unless memory runs out. The planner always finishes.
+- No file is written until the standard library has said that it isn't the performance, and isn't in
+  the folder of tones. That doesn't cover another program that moves files in the meantime.
 
-The two rules on suggestions rest on a check of each release as it's made, which would stop the
-program if the planner asked for a bad one. The mixer's reads of a tone are also checked as it runs.
+Checked as it runs, and tested at the extremes: that a tone's rate and size fit the fixed point, and
+that the sound fits a WAV file.
 
 Only tested:
-- The strips' motion as a whole and the list of cut notes, against a model that moves every strip
-  every millisecond.
-- The sound, against a floating-point model, and by measuring its pitch.
-- That the planner passes that check, that the key it keeps holding is heard, and that it saves long
-  chords. It's greedy, so it may miss a way to save a note.
-- Reading files correctly, sorting and printing the suggestions, and never overwriting an input.
+- The rest of the sound: choosing a tone and its pitch, that the sum of the strips doesn't wrap, the
+  volume, and writing every stretch in order. It's compared with a floating-point model, and its
+  pitch is measured.
+- That the planner saves long chords and keeps to `--pace`, and that the key to keep holding still
+  has tape. A planner that suggested nothing would pass the proofs. This one is greedy, so it may
+  miss a way to save a note.
+- Reading files and options correctly, the order of the lists, and turning them and the revised
+  score into text.
+- That the checks of the output's path see through links.
