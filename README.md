@@ -74,7 +74,7 @@ Proved, for every input:
   from before the release until the press. These rules on suggestions hold of the notes that are
   handed over to be saved, and of those that are replayed to find what's still cut.
 - The notes that were read are put in order with no overlap on a key, and the same keys are down.
-- Reading a WAV file, a MIDI file or a score can't crash, and nor can finding cuts, planning
+- Decoding a WAV file, a MIDI file or a score can't crash, and nor can finding cuts, planning
   releases or mixing a stretch of sound, unless memory runs out. The planner always finishes.
 - No file is written until the standard library has said that it isn't the performance, and isn't in
   the folder of tones. That doesn't cover another program that moves files in the meantime.

@@ -3,7 +3,7 @@ import server/scenarios {
   CommandResult, check_all_or_nothing, read_file, read_file_bytes, run_command, write_file,
 }
 import ./keys
-import ./performance { Note }
+import ./performance { Note, seconds }
 import ./sketches { Stroke, is_down, midi_file, notes_of, wav_file }
 import ./wav
 
@@ -155,7 +155,7 @@ test "following the printed suggestions gives the saved score, and the printed c
     notes_of(strokes) + [Note { key: 60, start: 0, end: 50 }, Note { key: 64, start: 0, end: 50 }]
   with_tool(() => {
     lines = written.map(
-      note => "{F64(note.start) / 1000.0} {F64(note.end - note.start) / 1000.0} {keys.name(note.key)}"
+      note => "{seconds(note.start)} {seconds(note.end - note.start)} {keys.name(note.key)}"
     )
     write_file("piece.txt", lines.join("\n"))
     keyboard = "tones --strip 0.02 --spring 4 --drag 10"

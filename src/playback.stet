@@ -77,6 +77,13 @@ fn Playback.advance(edit self, limit: Millis) -> Span {
     moves_steadily(before, @played.notes, @machine, span, time)
   }
 
+  // The span's voices are the sounding ones, so what's predicted of those is true of the span.
+  prove every key, voice in before {
+    voice.is_sounding(span.start) == any heard in span.voices { heard.key == key }
+  } by {
+    prove span.voices.has(voice) == voice.is_sounding(span.start)
+  }
+
   prove is_as_predicted(before, @played.notes, @machine, span, span.end)
   proof cuts_after_span(
     before, @transport.voices, @played.notes, @machine, @pressed, span, listed, @transport.cuts,

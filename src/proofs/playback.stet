@@ -204,6 +204,7 @@ proof fn cuts_after_span(
       if voice.is_sounding(span.start) { motion.has_tape(notes, machine, key, time) }
     }
   } by {
+    // A strip that sounded at the start is pulled throughout, so it has tape.
     prove is_as_predicted(before, notes, machine, span, time)
   }
 
