@@ -18,6 +18,11 @@ test "a key that's struck twice is neither stuck nor released early" {
   expect notes_in(["00 903c40  0a 3c40  00 3c00  0a 3c00"]) == [note(60, 0, 50), note(60, 50, 100)]
 }
 
+test "a key that was struck twice and released stays up until it's struck again" {
+  expect notes_in(["00 903c40  0a 3c40  0a 3c00  9f20 3c40  0a 3c00"])
+    == [note(60, 0, 50), note(60, 50, 100), note(60, 20_100, 20_150)]
+}
+
 test "drums, stray releases, instant notes and notes that never end" {
   expect notes_in(["00 992440  00 803c00  02 903e40  00 3e00  00 4040  08 ff2f00"])
     == [note(62, 10, 11), note(64, 10, 50)]
