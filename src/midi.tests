@@ -1,4 +1,4 @@
-import ./sketches { midi_file, note }
+import ./sketches { is_down, midi_file, note }
 
 fn notes_in(tracks: [Str]) -> List<Note> { parse(midi_file(tracks)).notes }
 
@@ -21,6 +21,45 @@ test "a key that's struck twice is neither stuck nor released early" {
 test "a key that was struck twice and released stays up until it's struck again" {
   expect notes_in(["00 903c40  0a 3c40  0a 3c00  9f20 3c40  0a 3c00"])
     == [note(60, 0, 50), note(60, 50, 100), note(60, 20_100, 20_150)]
+}
+
+type Wait = Int where 0 <= it <= 3
+type TwoKeys = Int where 60 <= it <= 61
+data Movement { wait: Wait, key: TwoKeys, is_strike: Bool }
+
+// Whether a key is down between its `past` and `future` movements, where true is a strike. After a
+// release it's up, unless an earlier strike is still open and a release is coming for that too.
+fn is_held_between(past: [Bool], future: [Bool]) -> Bool {
+  has_open_strike = any from in 0..past.size { surplus_strikes(past[from..]) > 0 }
+  has_spare_release = any to in 0..future.size { surplus_strikes(future[..to + 1]) < 0 }
+  past.last() == true or (has_open_strike and has_spare_release)
+}
+
+fn surplus_strikes(movements: [Bool]) -> Int {
+  movements.sum(is_strike => if is_strike { 1 } else { -1 })
+}
+
+test "a key is down just when the file holds it, however its strikes and releases pair up" (
+  movements: List<Movement>,
+) {
+  events = movements.map(
+    move => "{move.wait.hex(2)} {if move.is_strike { "90" } else { "80" }} {move.key.hex(2)} 40"
+  )
+  notes = notes_in([events.join(" ") + " 01 ff2f00"])
+
+  var tick = 0
+  for at, move in movements {
+    tick += move.wait
+    if movements.get(at + 1)?.wait == 0 { continue }
+
+    for key in 60..=61 {
+      past = movements[..at + 1].filter(other => other.key == key).map(other => other.is_strike)
+      future = movements[at + 1..].filter(other => other.key == key).map(other => other.is_strike)
+
+      // This looks in the middle of the tick, since even an instant note lasts a millisecond.
+      expect is_down(notes, key, 5 * tick + 2) == is_held_between(past, future)
+    }
+  }
 }
 
 test "drums, stray releases, instant notes and notes that never end" {
