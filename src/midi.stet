@@ -81,7 +81,7 @@ fn read_track(body: [u8]) -> Track {
       :on(channel, key) => {
         // Some files strike a key twice and release it once, which mustn't leave it stuck.
         edit held = unreleased.get_or_insert((channel, key), [])
-        if edit held.last() is some(earlier) { earlier.end = now }
+        if edit held.last() is some(earlier) { earlier.end = earlier.end else now }
         held.push(TickNote { key, start: now })
       }
       :off(channel, key) => if unreleased.get_or_insert((channel, key), []).pop() is some(note) {
