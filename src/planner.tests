@@ -77,6 +77,17 @@ test "an anchor isn't lifted while another key relies on it" {
   expect lifts == [Lift { key: 62, release: 2, press: 4, anchor: 61 }]
 }
 
+test "the keys of a chord aren't all up together while other notes sound" {
+  // The second key may be a little late, as it is when a person plays.
+  late = each(0, 30)
+  notes: List<Note> = [note(48, 0, 15_400), note(55, late, 15_400)]
+  above: List<Note> = [note(72, 2100, 10_200), note(76, 2100, 10_200)]
+  revised = stagger(Performance(notes + above), uniform(8000, drag: 20, spring: 2), 50).notes
+  for time in 0..15_400 {
+    expect is_down(revised, 48, time) or is_down(revised, 55, time)
+  }
+}
+
 type QuickPace = Int where 1 <= it <= 4
 
 test "suggestions keep the music, and can be played" (
