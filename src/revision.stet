@@ -7,6 +7,9 @@ import ./performance { Millis, Note, Performance, are_apart, is_down }
 // Release `key` and press it again, while `anchor` stays down.
 pub data Lift { key: Pitch, release: Millis, press: Millis, anchor: Pitch }
 
+// Notes that start within this many milliseconds of each other are struck together, as a chord.
+const chord_spread = 50
+
 // Whether some key is down both before and after `time`, without moving.
 spec fn is_held_through(notes: [Note], time: Int) -> Bool {
   any note in notes { note.start < time < note.end }
@@ -37,6 +40,33 @@ spec fn keeps_chords(original: [Note], revised: [Note]) -> Bool {
   }
 }
 
+spec fn share_a_chord(a: Note, b: Note) -> Bool { (a.start - b.start).abs() <= chord_spread }
+
+spec fn is_missing(written: Note, revised: [Note], time: Int) -> Bool {
+  written.start <= time < written.end and not is_down(revised, written.key, time)
+}
+
+// Whatever else is held, two notes of a chord are up at once only while a third of it is down.
+spec fn keeps_part_of_each_chord(original: [Note], revised: [Note]) -> Bool {
+  every a in original {
+    every b in original {
+      every time: Int {
+        if a.key != b.key
+            and share_a_chord(a, b)
+            and is_missing(a, revised, time)
+            and is_missing(b, revised, time) {
+          any third in original {
+            share_a_chord(third, a)
+              and share_a_chord(third, b)
+              and third.start <= time < third.end
+              and is_down(revised, third.key, time)
+          }
+        }
+      }
+    }
+  }
+}
+
 // The key to keep holding is another one, and it's down from before the release until the press.
 spec fn keeps_anchors(revised: [Note], lifts: [Lift]) -> Bool {
   every lift in lifts {
@@ -49,6 +79,7 @@ spec fn keeps_anchors(revised: [Note], lifts: [Lift]) -> Bool {
 pub spec fn keeps_rules(original: [Note], revised: [Note], lifts: [Lift]) -> Bool {
   keeps_pitches(original, revised, lifts)
     and keeps_chords(original, revised)
+    and keeps_part_of_each_chord(original, revised)
     and keeps_anchors(revised, lifts)
 }
 
