@@ -3,6 +3,7 @@
 ## Open questions
 SPEC.md is a short brief, so these were decided without the owner.
 - **How long is a strip?** As long as its tone, up to `--strip`. A short tone isn't looped or padded, so a note that outlasts it counts as cut short.
+- **What's a held chord?** Both all the keys that are down, and the notes among them that were struck within 50 ms of each other. Neither is ever all up. So a chord that's rolled more slowly isn't told apart from a tune above it.
 - **Is one long note a chord?** No. Releasing it would release everything that's held, so it gets no suggestion until another key can sound through the gap.
 - **Does a strip that has run out still slow the shaft?** No. It waits silently at its end until its key is released.
 
@@ -24,6 +25,6 @@ SPEC.md is a short brief, so these were decided without the owner.
 - Of two tones that are equally near a key, the higher is used. Tones are mixed to one 16-bit channel. Interpolation is linear, with no filter, so a tone that's moved far up can alias.
 - In the folder of tones, hidden files and those that don't end in .wav are passed over. A WAV file that isn't named for a key, a second one for a key, or a link that leads out of the folder is refused. So is an output in that folder, or a link to a name in it.
 - MIDI velocities, pedals, other controllers and the drum channel are ignored, and the other channels share one keyboard. A note lasts at least 1 ms, and one that isn't released in its own track ends at that track's next strike of its key, or with the track.
-- A held chord is all the keys that are down, so a note of the tune can be the one that's kept. It has to sound through the whole gap. Several other keys may be up at once, if there isn't time to take turns.
+- The key to keep holding has to sound through the whole gap. It can be a note of the tune, unless another key of the same chord is already up. Several keys may be up at once, if there isn't time to take turns.
 - If no note is cut, nothing is suggested. Otherwise releases are planned for a shaft at full speed, so a note that only lasts thanks to drag may get one. If it can't get one, other releases may speed up the shaft enough to cut it, and then it's listed.
 - A note with enough tape may get a release, to leave some for a note that follows too soon on the same key.

@@ -69,10 +69,12 @@ Proved, for every input:
   on, as with `--strip`, its next sample is loaded along with the last, and is dropped unheard.
 - **Suggestions keep every pitch.** Each note starts and ends as written, its key is up in between
   just for the listed releases, and no key is down where it wasn't before.
-- **Suggestions never release all the held keys together.** Wherever you held a key through an
-  instant, some key is still held through it. The key to keep holding is another key, and it's down
-  from before the release until the press. These rules on suggestions hold of the notes that are
-  handed over to be saved, and of those that are replayed to find what's still cut.
+- **Suggestions never release all the notes of a chord together.** Two notes that you struck within
+  50 ms of each other are up at once only while a third, struck within 50 ms of both, is down. And
+  wherever you held a key through an instant, some key is still held through it. The key to keep
+  holding is another key, and it's down from before the release until the press. These rules on
+  suggestions hold of the notes that are handed over to be saved, and of those that are replayed to
+  find what's still cut.
 - The notes that were read are put in order with no overlap on a key, and the same keys are down.
 - Decoding a WAV file, a MIDI file or a score can't crash, and nor can finding cuts, planning
   releases or mixing a stretch of sound, unless memory runs out. The planner always finishes.

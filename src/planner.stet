@@ -53,6 +53,9 @@ type Planner {
   }
 
   // Each lift that isn't over is in `lifted`, with an anchor that's down until it is.
+  claim every rest in @revision.original.size..@revision.notes.size {
+    @revision.notes[rest].start <= @transport.now or any lifted in @lifted { lifted.rest == rest }
+  }
   claim every lifted in @lifted {
     @revision.notes.get(lifted.anchor) is some(anchor)
       and @revision.notes.get(lifted.rest) is some(rest)
@@ -266,7 +269,8 @@ fn Planner.gap(self, index: Size, until_home: Int) -> Int {
   max(min(until_enough, until_home), @pace)
 }
 
-// Returns false if the key is another's anchor, or no other can sound through the shortest lift.
+// Returns false if the key is another's anchor, or it has none that can sound through the shortest
+// lift.
 fn Planner.try_lift(edit self, need: Need) -> Bool {
   proved require @down.has(need.note) and @revision.notes[need.note].start < @transport.now
   proved require @is_settled()
@@ -280,8 +284,7 @@ fn Planner.try_lift(edit self, need: Need) -> Bool {
 
   now = @transport.now
   note = @revision.notes[need.note]
-  others = @down.filter(index => index != need.note and @revision.notes[index].start < now)
-  anchor = others.max_by(index => @sounds_until(index)) else return false
+  anchor = @choose_anchor(need.note) else return false
 
   position = @transport.voices[note.key].strip.position
   gap = @gap(need.note, position.ceil_div(tape_per_milli * @transport.spring))
@@ -295,6 +298,37 @@ fn Planner.try_lift(edit self, need: Need) -> Bool {
   @next_release = now + @pace
   @turn_ends = min(now + need.turn, press + @pace)
   true
+}
+
+// The note that will sound longest, of those that may be kept down while this one is up.
+fn Planner.choose_anchor(self, lifting: Size) -> Size? {
+  proved require @down.has(lifting)
+  claim never panics
+  claim if result is some(anchor) { @down.has(anchor) and @can_anchor(anchor, lifting) }
+
+  others = @down.filter(index => @can_anchor(index, lifting))
+  chord = others.filter(index => @revision.are_in_one_chord(index, lifting))
+
+  // A key of its chord that has just come back can take over, but only from the next millisecond.
+  is_handing_over = @down.any(index => {
+    @revision.notes[index].start == @transport.now and @revision.are_in_one_chord(index, lifting)
+  })
+
+  if is_handing_over and chord.is_empty() { return none }
+
+  // If more of its chord will need lifts, the key has to be back before they've all run out.
+  keeps_to_chord =
+    chord.any(index => @shortfall(index) > 0 and @sounds_until(index) > @transport.now + @pace)
+
+  if keeps_to_chord { return chord.max_by(index => @sounds_until(index)) }
+  others.max_by(index => @sounds_until(index))
+}
+
+// While a key of a chord is up, a second can be lifted only with a third as its anchor.
+inline fn Planner.can_anchor(self, anchor: Size, lifting: Size) -> Bool {
+  anchor != lifting
+    and @revision.notes[anchor].start < @transport.now
+    and @lifted.all(lifted => @revision.covers(anchor, lifting, lifted.rest))
 }
 
 fn Planner.sounds_until(self, index: Size) -> Int {

@@ -82,7 +82,9 @@ test "the keys of a chord aren't all up together while other notes sound" {
   late = each(0, 30)
   notes: List<Note> = [note(48, 0, 15_400), note(55, late, 15_400)]
   above: List<Note> = [note(72, 2100, 10_200), note(76, 2100, 10_200)]
-  revised = stagger(Performance(notes + above), uniform(8000, drag: 20, spring: 2), 50).notes
+  machine = uniform(8000, drag: 20, spring: 2)
+  revised = stagger(Performance(notes + above), machine, 50).notes
+  expect cuts_left(notes + above, machine) == 0
   for time in 0..15_400 {
     expect is_down(revised, 48, time) or is_down(revised, 55, time)
   }

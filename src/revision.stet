@@ -2,7 +2,7 @@
 // middle of a note while another key is held, so whatever a planner asks for, the rules below hold.
 
 import ./keys { Pitch }
-import ./performance { Millis, Note, Performance, are_apart, is_down }
+import ./performance { Millis, Note, Performance, are_apart, is_down, overlap }
 
 // Release `key` and press it again, while `anchor` stays down.
 pub data Lift { key: Pitch, release: Millis, press: Millis, anchor: Pitch }
@@ -86,6 +86,8 @@ pub spec fn keeps_rules(original: [Note], revised: [Note], lifts: [Lift]) -> Boo
 pub type Revision {
   pub readonly original: ProofOnly<List<Note>>,
   pub readonly notes: List<Note>,
+  // For each note, the index of the original one that it's part of.
+  pub readonly sources: List<Size>,
   pub readonly lifts: List<Lift> = [],
 }
   claim keeps_rules(@original, @notes, @lifts)
@@ -97,10 +99,47 @@ pub type Revision {
     @notes[index].key == written.key and @notes[index].start == written.start
   }
 
+  claim are_apart(@original) and @sources.size == @notes.size
+  claim every index, note in @notes {
+    @original.get(@sources[index]) is some(written) and is_part_of(note, written)
+  }
+
+  // While an original note's key is up, the rest of it is still to come.
+  claim every source, written in @original {
+    every time: Int {
+      if is_missing(written, @notes, time) {
+        any rest in @original.size..@notes.size {
+          @sources[rest] == source and time < @notes[rest].start
+        }
+      }
+    }
+  }
+
+spec fn is_part_of(part: Note, whole: Note) -> Bool {
+  part.key == whole.key and whole.start <= part.start and part.end <= whole.end
+}
+
 pub fn Revision.new(played: Performance) -> Revision {
   claim result.original == played.notes and result.notes == played.notes and result.lifts.is_empty()
 
-  Revision { original: proof_only(played.notes), notes: played.notes }
+  Revision {
+    original: proof_only(played.notes),
+    notes: played.notes,
+    sources: List.filled_by(played.notes.size, index => index),
+  }
+}
+
+// When the original note that this one is part of was struck.
+inline fn Revision.struck_at(self, index: Size) -> Millis { @notes[@sources[index]].start }
+
+pub inline fn Revision.are_in_one_chord(self, first: Size, second: Size) -> Bool {
+  (@struck_at(first) - @struck_at(second)).abs() <= chord_spread
+}
+
+// Whether `anchor` keeps a chord going while both of the other notes are up, if they're in one.
+pub inline fn Revision.covers(self, anchor: Size, first: Size, second: Size) -> Bool {
+  not @are_in_one_chord(first, second)
+    or (@are_in_one_chord(anchor, first) and @are_in_one_chord(anchor, second))
 }
 
 // Splits the note at index `lifted`. Its first part keeps that index, and the rest goes at the end.
@@ -114,13 +153,30 @@ pub fn Revision.lift(edit self, lifted: Size, anchor: Size, release: Millis, pre
     earlier.anchor != @notes[lifted].key or earlier.press <= release
   }
 
+  proved require every rest in @original.size..@notes.size {
+    @notes[rest].start <= release or @covers(anchor, lifted, rest)
+  }
+
   claim @original == old @original
   claim never panics
+
+  spec before = @notes
+  spec split = @original[@sources[lifted]]
+  spec held = @original[@sources[anchor]]
+  prove every written in @original {
+    every time in release..press {
+      if is_missing(written, before, time) and share_a_chord(written, split) {
+        share_a_chord(held, written) and share_a_chord(held, split)
+      }
+    }
+  }
 
   note = @notes[lifted]
   @notes[lifted].end = release
   @notes.push(Note { ..note, start: press })
+  @sources.push(@sources[lifted])
   @lifts.push(Lift { key: note.key, release, press, anchor: @notes[anchor].key })
+  proof gap_keeps_chords(@original, before, @notes, split, held, release, press)
 }
 
 // The performance that following the suggestions would give.
@@ -128,4 +184,38 @@ pub fn Revision.performance(self) -> Performance {
   claim keeps_rules(@original, result.notes, @lifts)
 
   Performance(@notes)
+}
+
+// A gap in `split` leaves part of each chord down, since `held` stands in for it.
+proof fn gap_keeps_chords(
+  original: [Note],
+  before: [Note],
+  after: [Note],
+  split: Note,
+  held: Note,
+  release: Int,
+  press: Int,
+) {
+  require are_apart(original), original.has(split), original.has(held), held.key != split.key
+  require split.start <= release, press <= split.end, held.start <= release, press <= held.end
+  require keeps_part_of_each_chord(original, before)
+  require every time in release..press { is_down(before, held.key, time) }
+  require every key: Int, time: Int {
+    is_down(after, key, time)
+      == (is_down(before, key, time) and not (key == split.key and release <= time < press))
+  }
+
+  require every written in original {
+    every time in release..press {
+      if is_missing(written, before, time) and share_a_chord(written, split) {
+        share_a_chord(held, written) and share_a_chord(held, split)
+      }
+    }
+  }
+
+  claim keeps_part_of_each_chord(original, after)
+
+  prove every written in original {
+    if overlap(written, split) { written == split }
+  }
 }
