@@ -32,6 +32,9 @@ expect_exit 0 "$PROGRAM" stagger "$examples/hymn.txt" tones -o staggered.txt
 expect_exit 0 "$PROGRAM" render staggered.txt tones -o hymn.wav
 expect_text err 'No notes cut short'
 
+"$PROGRAM" stagger "$examples/hymn.txt" tones -o /dev/stdout 2> err | cmp - staggered.txt
+expect_text err '4 releases suggested'
+
 expect_exit 1 "$PROGRAM" cuts missing tones
 expect_text err 'no such file or folder'
 
