@@ -108,12 +108,20 @@ fn stagger(session: Session, settings: Stagger) {
 
   suggested = planner.stagger(session.played, session.machine, settings.pace.units)
   revised = suggested.performance()
+  var is_stdout_taken = false
   if settings.out is some(out) {
+    is_stdout_taken = is_stdout(out.path())
     io.save_or_print(out.path(), add => add(score.write(revised)))
   }
 
   still_cut = playback.find_cuts(revised, session.machine)
-  io.write_stdout("{report.list_lifts(suggested.lifts)}\n{report.list_cuts(still_cut)}")
+  summary = "{report.list_lifts(suggested.lifts)}\n{report.list_cuts(still_cut)}"
+  if is_stdout_taken { io.print_error(summary.trim_end()) } else { io.write_stdout(summary) }
+}
+
+// Whether standard output goes to this file or pipe. Sharing a terminal or /dev/null does no harm.
+fn is_stdout(out: Path) -> Bool {
+  io.is_same_file(out, "/dev/stdout") and io.stat(out)?.kind != :char_device
 }
 
 fn run(options: Options) {
