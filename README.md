@@ -78,8 +78,9 @@ Proved, for every input:
 - The notes that were read are put in order with no overlap on a key, and the same keys are down.
 - Decoding a WAV file, a MIDI file or a score can't crash, and nor can finding cuts, planning
   releases or mixing a stretch of sound, unless memory runs out. The planner always finishes.
-- No file is written until the standard library has said that it isn't the performance, and isn't in
-  the folder of tones. That doesn't cover another program that moves files in the meantime.
+- No file is written until the standard library has said that it isn't the performance, and either
+  is a pipe or isn't in the folder of tones. That doesn't cover another program that moves files in
+  the meantime.
 
 Checked as it runs, and tested at the extremes: that a tone's rate and size fit the fixed point, and
 that the sound fits a WAV file.

@@ -47,14 +47,18 @@ pub fn read_tones(folder: Path) -> List<Tone> {
 pub fn protect(performance: Path, tones: Path, out: Path) {
   claim if succeeds { io.is_same_file(out, performance) returned false }
   claim if succeeds {
-    any file_details.resolve_link(link) returned target {
-      link == out and io.is_within(target, tones) returned false
-    }
+    (any io.stat(path) returned found { path == out and found?.kind == :pipe })
+      or any file_details.resolve_link(link) returned target {
+        link == out and io.is_within(target, tones) returned false
+      }
   }
 
   if io.is_same_file(out, performance) {
     fail bad_input(out, "the output can't be the performance")
   }
+
+  // A pipe keeps nothing, and one such as >(command) is in no folder that could be compared.
+  if io.stat(out)?.kind == :pipe { return }
 
   // A save follows a link even if it leads to nothing yet, which `is_within` alone wouldn't see.
   if io.is_within(file_details.resolve_link(out), tones) {
