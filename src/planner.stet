@@ -320,8 +320,9 @@ fn Planner.choose_anchor(self, lifting: Size) -> Size? {
   keeps_to_chord =
     chord.any(index => @shortfall(index) > 0 and @sounds_until(index) > @transport.now + @pace)
 
-  if keeps_to_chord { return chord.max_by(index => @sounds_until(index)) }
-  others.max_by(index => @sounds_until(index))
+  others.max_by(index => {
+    (keeps_to_chord and @revision.are_in_one_chord(index, lifting), @sounds_until(index))
+  })
 }
 
 // While a key of a chord is up, a second can be lifted only with a third as its anchor.
