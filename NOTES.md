@@ -25,6 +25,7 @@ SPEC.md is a short brief, so these were decided without the owner.
 - Of two tones that are equally near a key, the higher is used. Tones are mixed to one 16-bit channel. Interpolation is linear, with no filter, so a tone that's moved far up can alias.
 - In the folder of tones, hidden files and those that don't end in .wav are passed over. A WAV file that isn't named for a key, a second one for a key, or a link that leads out of the folder is refused. So is an output in that folder, or a link to a name in it, unless it's a pipe.
 - `render` prints its report on standard error. So does `stagger`, if its score goes to the same file or pipe as standard output.
+- An output file is written whole or not at all. Ctrl-C leaves nothing behind, but a kill or a power cut may leave a hidden file beside it, until it's next written.
 - MIDI velocities, pedals, other controllers and the drum channel are ignored, and the other channels share one keyboard. A note lasts at least 1 ms, and one that isn't released in its own track ends at that track's next strike of its key, or with the track.
 - The key to keep holding has to sound through the whole gap. It can be a note of the tune, unless another key of the same chord is already up. Several keys may be up at once, if there isn't time to take turns.
 - If no note is cut, nothing is suggested. Otherwise releases are planned for a shaft at full speed, so a note that only lasts thanks to drag may get one. If it can't get one, other releases may speed up the shaft enough to cut it, and then it's listed.

@@ -2,7 +2,9 @@
 
 import cli
 import io
+import sockets
 import system
+import tasks
 import ./inputs { BadInput }
 import ./mechanism { Spring }
 import ./mixer
@@ -72,18 +74,19 @@ fn list_cuts(session: Session) {
 }
 
 fn render(session: Session, settings: Render) {
+  var summary = ""
+  save(settings.out.path(), add => { summary = write_sound(session, settings.volume, add) })
+  io.print_error(summary.trim_end())
+}
+
+// Returns what to tell the musician about it.
+fn write_sound(session: Session, volume: mixer.Volume, add: fn([u8]) fails io.Error) -> Text {
   claim before report.list_cuts(cuts) {
     motion.lists_cuts(cuts, session.played.notes, session.machine)
   }
 
-  var summary = ""
-  io.save_or_print(settings.out.path(), add => {
-    rendered = mixer.render(session.played, session.machine, session.tapes, settings.volume, add)
-    summary = report.list_cuts(rendered.cuts)
-      + report.clipping(settings.volume, rendered.highest_clean_volume)
-  })
-
-  io.print_error(summary.trim_end())
+  rendered = mixer.render(session.played, session.machine, session.tapes, volume, add)
+  report.list_cuts(rendered.cuts) + report.clipping(volume, rendered.highest_clean_volume)
 }
 
 fn stagger(session: Session, settings: Stagger) {
@@ -111,12 +114,29 @@ fn stagger(session: Session, settings: Stagger) {
   var is_stdout_taken = false
   if settings.out is some(out) {
     is_stdout_taken = is_stdout(out.path())
-    io.save_or_print(out.path(), add => add(score.write(revised)))
+    text = score.write(revised)
+    save(out.path(), add => add(text))
   }
 
   still_cut = playback.find_cuts(revised, session.machine)
   summary = "{report.list_lifts(suggested.lifts)}\n{report.list_cuts(still_cut)}"
   if is_stdout_taken { io.print_error(summary.trim_end()) } else { io.write_stdout(summary) }
+}
+
+// If a signal such as Ctrl-C arrives, the unfinished file is removed before the program ends.
+fn save(out: Path, fill: fn(fn([u8]) fails io.Error) fails io.Error) {
+  // A stream has nothing to remove, and a write that's stuck on one would hold up the signal.
+  if io.stat(out) is some(found) and found.kind != :file { return io.save_or_print(out, fill) }
+
+  (_, received) = sockets.until_signal([:int, :term, :hup], 5s, () => {
+    io.save_or_print(out, add => fill(piece => {
+      // This is where a signal is noticed.
+      if not tasks.yield_now() { fail io.error(out, :canceled) }
+      add(piece)
+    }))
+  })
+
+  if received is some(signal) { Signals.exit_with_signal(signal) }
 }
 
 // Whether standard output goes to this file or pipe. Sharing a terminal or /dev/null does no harm.
