@@ -144,17 +144,18 @@ fn is_stdout(out: Path) -> Bool {
   io.is_same_file(out, "/dev/stdout") and io.stat(out)?.kind != :char_device
 }
 
-fn run(options: Options) {
-  // Nothing is written until its path has been compared with the inputs that were read.
-  claim never uses files except [files.read, io.save_or_print]
-  claim before io.save_or_print(out, _) {
-    any inputs.protect(performance, tones, checked) returned _ {
-      out == checked
-        and (every inputs.read_performance(path) returned _ { path == performance })
-        and (every inputs.read_tones(path) returned _ { path == tones })
-    }
-  }
+// Nothing is written until its path has been compared with the inputs that were read.
+claim never uses files except [files.read, io.save_or_print]
 
+claim before io.save_or_print(out, _) {
+  any inputs.protect(performance, tones, checked) returned _ {
+    out == checked
+      and (every inputs.read_performance(path) returned _ { path == performance })
+      and (every inputs.read_tones(path) returned _ { path == tones })
+  }
+}
+
+fn run(options: Options) {
   match options.command {
     :render(performance, tones, settings) => {
       inputs.protect(performance.path(), tones.path(), settings.out.path())
