@@ -7,6 +7,11 @@ test "chords, comments and lines in any order" {
   expect parse("43199.999 0.001 C4").end() == 43_200_000
 }
 
+test "a comment ends with its line, even where lines end with CR alone" {
+  expect parse("# a tune\r0 9 C4 # long\r10 1 D4\r").notes
+    == [note(60, 0, 9000), note(62, 10_000, 11_000)]
+}
+
 test "a mistake is reported with its line" {
   expect parse("0 1 C4\n0 1") fails BadLine { number: 2, mistake: :incomplete }
   expect parse(each("x 1 C4", "-1 2 C4", "2 -1 C4", "0 0.0005 C4")) fails BadLine {
