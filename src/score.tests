@@ -29,3 +29,22 @@ test "what's written reads back the same" (strokes: List<Stroke>) {
   played = performance_of(strokes)
   expect parse(write(played)).notes == played.notes
 }
+
+table Ending | text: Str {
+  lf         | "\n"
+  cr_lf      | "\r\n"
+  cr         | "\r"
+}
+
+test "however each line ends, every note is read and every line is counted" (
+  lines: List<(Stroke, Ending)>,
+) {
+  var text = ""
+  for (stroke, ending) in lines {
+    text.add("{seconds(stroke.start)} {seconds(stroke.hold)} {keys.name(stroke.key)} # a note")
+    text.add(ending.text)
+  }
+
+  expect parse(text).notes == performance_of(lines.map(line => line.0)).notes
+  expect parse(text + "oops") fails BadLine { number: lines.size + 1, mistake: :incomplete }
+}
