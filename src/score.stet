@@ -26,7 +26,8 @@ type Seconds = Decimal(3)
 
 pub fn parse(text: [u8]) -> Performance fails BadLine {
   var notes = List<Note>(), number = 0
-  for line in (text.strip_prefix("\u{feff}") else text).split('\n') {
+  lines = (text.strip_prefix("\u{feff}") else text).replace("\r\n", "\n").replace("\r", "\n")
+  for line in lines.split('\n') {
     number += 1
     parse_line(line, edit notes) catch mistake { fail BadLine { number, mistake } }
   }
