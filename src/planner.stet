@@ -284,29 +284,44 @@ fn Planner.try_lift(edit self, need: Need) -> Bool {
 
   now = @transport.now
   note = @revision.notes[need.note]
-  anchor = @choose_anchor(need.note) else return false
+  others = @down.filter(index => @can_anchor(index, need.note))
+  anchor = @best_anchor(others, need.note) else return false
 
   position = @transport.voices[note.key].strip.position
   gap = @gap(need.note, position.ceil_div(tape_per_milli * @transport.spring))
   press = min(now + gap, min(@sounds_until(anchor) - 1, note.end - @pace))
   if press < now + @pace { return false }
 
-  @revision.lift(need.note, anchor, now, press)
-  @transport.release(note.key)
-  @down.retain(index => index != need.note)
-  @lifted.push(Lifted { rest: @revision.notes.size - 1, anchor })
+  @lift(need.note, anchor, press)
   @next_release = now + @pace
   @turn_ends = min(now + need.turn, press + @pace)
   true
 }
 
-// The note that will sound longest, of those that may be kept down while this one is up.
-fn Planner.choose_anchor(self, lifting: Size) -> Size? {
-  proved require @down.has(lifting)
+// Releases a note's key now, until `press`.
+fn Planner.lift(edit self, lifting: Size, anchor: Size, press: Millis) {
+  proved require @is_settled(), @down.has(lifting), @down.has(anchor), @can_anchor(anchor, lifting)
+  proved require every lifted in @lifted { lifted.anchor != lifting }
+  proved require @revision.notes[lifting].start < @transport.now < press
+  proved require press < @revision.notes[lifting].end, press < @revision.notes[anchor].end
+  claim @is_settled() and @transport.now == old @transport.now
+  claim every index in @down { (old @down).has(index) }
+  claim @revision.original == old @revision.original
   claim never panics
-  claim if result is some(anchor) { @down.has(anchor) and @can_anchor(anchor, lifting) }
 
-  others = @down.filter(index => @can_anchor(index, lifting))
+  @revision.lift(lifting, anchor, @transport.now, press)
+  @transport.release(@revision.notes[lifting].key)
+  @down.retain(index => index != lifting)
+  @lifted.push(Lifted { rest: @revision.notes.size - 1, anchor })
+}
+
+// Which of the others to keep down while a note is lifted. It's usually the one that sounds
+// longest.
+fn Planner.best_anchor(self, others: [Size], lifting: Size) -> Size? {
+  proved require @down.has(lifting), every index in others { @down.has(index) }
+  claim never panics
+  claim if result is some(anchor) { others.has(anchor) }
+
   chord = others.filter(index => @revision.are_in_one_chord(index, lifting))
 
   // A key of its chord that has just come back can take over, but only from the next millisecond.
@@ -326,7 +341,10 @@ fn Planner.choose_anchor(self, lifting: Size) -> Size? {
 }
 
 // While a key of a chord is up, a second can be lifted only with a third as its anchor.
-inline fn Planner.can_anchor(self, anchor: Size, lifting: Size) -> Bool {
+fn Planner.can_anchor(self, anchor: Size, lifting: Size) -> Bool {
+  proved require @down.has(anchor), @down.has(lifting)
+  claim never panics
+
   anchor != lifting
     and @revision.notes[anchor].start < @transport.now
     and @lifted.all(lifted => @revision.covers(anchor, lifting, lifted.rest))

@@ -130,7 +130,12 @@ pub fn Revision.new(played: Performance) -> Revision {
 }
 
 // When the original note that this one is part of was struck.
-inline fn Revision.struck_at(self, index: Size) -> Millis { @notes[@sources[index]].start }
+fn Revision.struck_at(self, index: Size) -> Millis {
+  require index < @notes.size
+  claim never panics
+
+  @notes[@sources[index]].start
+}
 
 pub inline fn Revision.are_in_one_chord(self, first: Size, second: Size) -> Bool {
   (@struck_at(first) - @struck_at(second)).abs() <= chord_spread
@@ -157,6 +162,14 @@ pub fn Revision.lift(edit self, lifted: Size, anchor: Size, release: Millis, pre
     @notes[rest].start <= release or @covers(anchor, lifted, rest)
   }
 
+  spec whole = (old @notes)[lifted]
+  claim @notes.size == old @notes.size + 1 and @notes.last() == Note { ..whole, start: press }
+  claim every index, was in old @notes {
+    @notes[index] == if index == lifted { Note { ..whole, end: release } } else { was }
+  }
+
+  claim @lifts
+    == old @lifts + [Lift { key: whole.key, release, press, anchor: (old @notes)[anchor].key }]
   claim @original == old @original
   claim never panics
 
