@@ -2,7 +2,7 @@
 // middle of a note while another key is held, so whatever a planner asks for, the rules below hold.
 
 import ./keys { Pitch }
-import ./performance { Millis, Note, Performance, are_apart, is_down, overlap }
+import ./performance { Millis, Note, Performance, are_apart, is_down }
 
 // Release `key` and press it again, while `anchor` stays down.
 pub data Lift { key: Pitch, release: Millis, press: Millis, anchor: Pitch }
@@ -176,6 +176,8 @@ pub fn Revision.lift(edit self, lifted: Size, anchor: Size, release: Millis, pre
   spec before = @notes
   spec split = @original[@sources[lifted]]
   spec held = @original[@sources[anchor]]
+
+  // A note that's up during the gap has its rest still to come, so the anchor covers it.
   prove every written in @original {
     every time in release..press {
       if is_missing(written, before, time) and share_a_chord(written, split) {
@@ -227,8 +229,4 @@ proof fn gap_keeps_chords(
   }
 
   claim keeps_part_of_each_chord(original, after)
-
-  prove every written in original {
-    if overlap(written, split) { written == split }
-  }
 }
