@@ -94,4 +94,5 @@ Only tested:
   miss a way to save a note.
 - Reading files and options correctly, the order of the lists, and turning them and the revised
   score into text.
-- That the checks of the output's path see through links.
+- That the checks of the output's path see through links, that a pipe gets just what a file would,
+  and that Ctrl-C leaves no unfinished file.
