@@ -40,7 +40,8 @@ spec fn keeps_chords(original: [Note], revised: [Note]) -> Bool {
   }
 }
 
-spec fn share_a_chord(a: Note, b: Note) -> Bool { (a.start - b.start).abs() <= chord_spread }
+// This has README.md's figure, and not `chord_spread`, so that a slip there is caught.
+spec fn share_a_chord(a: Note, b: Note) -> Bool { (a.start - b.start).abs() <= 50 }
 
 spec fn is_missing(written: Note, revised: [Note], time: Int) -> Bool {
   written.start <= time < written.end and not is_down(revised, written.key, time)
