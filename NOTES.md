@@ -1,14 +1,8 @@
 # Notes
 
 ## Open questions
-SPEC.md is a short brief, so these were decided without the owner.
-- **How long is a strip?** As long as its tone, up to `--strip`. A short tone isn't looped or padded, so a note that outlasts it counts as cut short.
-- **What's a held chord?** Both all the keys that are down, and the notes among them that were struck within 50 ms of each other. Neither is ever all up. So a chord that's rolled more slowly isn't told apart from a tune above it.
-- **Is one long note a chord?** No. Releasing it would release everything that's held, so it gets no suggestion until another key can sound through the gap.
-- **Does a strip that has run out still slow the shaft?** No. It waits silently at its end until its key is released.
-- **May a suggestion cost another note its end?** Yes. Releasing keys speeds up the shaft, which can cut a note that only lasted thanks to drag, if that note gets no release of its own. It's then listed. The alternative is to withhold such releases, and lose the longer notes that they save.
-- **Should a chord be staggered for the sake of a lone note that follows it?** Only as far as leaving it a quarter of a strip. So with `0 8 C3 E3` and `8 6 C3`, the second C3 loses 4 s that a longer release could have saved.
-- **Should tones be filtered when they're moved up?** They aren't. Interpolation is linear, so a 10 kHz partial that's moved up two octaves is heard at 8 kHz. A filter would be slower, and supplying more tones avoids it.
+- **What if a release would bring back a strike that I never released?** It's moved or left out. If a doubling note ends while its key is lifted, my own note-off stays in the file, where it would be taken for the release of an earlier, unreleased strike of that key in the same track and channel. So no suggestion has the key up as such a note ends, and any cut is listed. The alternative is to add or move an event, which the rules below forbid.
+- **When are ticks too coarse for a release?** Only when no two of them fit inside both the note and the key to keep holding. Otherwise the key is up for at least a tick, however long that is, and even if it loses more sound than the cut would have.
 
 ## Rules that must always hold
 1. No strip is read beyond either end.
@@ -18,8 +12,22 @@ SPEC.md is a short brief, so these were decided without the owner.
 5. Suggestions keep every pitch: each of my notes still starts and ends when I wrote it, and no key is down where I didn't have it down.
 6. Suggestions never release all the notes of a held chord together.
 7. My performance and my tones are never overwritten.
+8. Read back with the same options, a saved MIDI file is exactly the performance that `stagger` described, with the same notes and the same cuts, even where I strike a key twice or never release it.
+9. Saving my MIDI file removes, moves and alters nothing that I wrote, and adds nothing outside the chosen part.
+10. In the saved file, the chosen part alone keeps every pitch, and never has all of a held chord released together.
 
 ## Other rules
+### Settled by the owner
+- A strip is as long as its tone, up to `--strip`. A short tone isn't looped or padded, so a note that outlasts it counts as cut short.
+- A held chord is both all the keys that are down, and the notes among them that were struck within 50 ms of each other. Neither is ever all up. So a chord that's rolled more slowly isn't told apart from a tune above it.
+- One long note gets no suggestion until another key can sound through the gap, since releasing it would release everything that's held.
+- A strip that has run out doesn't slow the shaft. It waits silently at its end until its key is released.
+- A suggestion may cost another note its end. Releasing keys speeds up the shaft, which can cut a note that only lasted thanks to drag, if that note gets no release of its own. It's then listed.
+- A chord is staggered for the sake of a lone note that follows it only as far as leaving it a quarter of a strip. So with `0 8 C3 E3` and `8 6 C3`, the second C3 loses 4 s.
+- Tones aren't filtered when they're moved up. Interpolation is linear, so a 10 kHz partial that's moved up two octaves is heard at 8 kHz.
+- A performance lasts at most 12 hours, and a tone's sample rate is from 1,000 to 1,000,000 Hz.
+
+### The keyboard and its files
 - Keys move on whole milliseconds. A strip has run out when it has less than a millisecond of tape left.
 - A key that's struck while it's down is released and pressed at that instant, with no time to rewind, and stays down until the later of the two notes ends. Two that start together are one note.
 - The shaft changes speed at once, a spring pulls at a steady speed, and rewinding is silent.
@@ -27,9 +35,18 @@ SPEC.md is a short brief, so these were decided without the owner.
 - A strip has the samples that come before its end. After the last of them there's silence, even if the tone goes on.
 - Of two tones that are equally near a key, the higher is used. Tones are mixed to one 16-bit channel.
 - In the folder of tones, hidden files and those that don't end in .wav are passed over. A WAV file that isn't named for a key, a second one for a key, or a link that leads out of the folder is refused. So is an output in that folder, or a link to a name in it, unless it's a pipe.
-- `render` prints its report on standard error. So does `stagger`, if its score goes to the same file or pipe as standard output.
+- `render` prints its report on standard error. So does `stagger`, if its output goes to the same file or pipe as standard output.
 - An output file is written whole or not at all. Ctrl-C leaves nothing behind, but a kill or a power cut may leave a hidden file beside it, until it's next written.
-- MIDI velocities, pedals, other controllers and the drum channel are ignored, and the other channels share one keyboard. A note lasts at least 1 ms, and one that isn't released in its own track ends at that track's next strike of its key, or with the track.
+- MIDI velocities, pedals, other controllers and the drum channel are ignored, and the chosen channels share one keyboard. A note lasts at least 1 ms, and one that isn't released in its own track ends at that track's next strike of its key, or with the track.
 - The key to keep holding has to sound through the whole gap. It can be a note of the tune, unless another key of the same chord is already up. Several keys may be up at once, if there isn't time to take turns.
 - If no note is cut, nothing is suggested. Otherwise releases are planned for a shaft at full speed, so a note that only lasts thanks to drag may get one.
 - A note with enough tape may get a release, to leave some for a note that follows too soon on the same key.
+
+### Choosing a part, and saving MIDI
+- `--track` and `--channel` each take numbers with commas between them, and a note has to match both. Other notes make no sound or drag, belong to no chord, and don't count toward the 12 hours. Tempos come from every track.
+- Only a file's tracks are counted, and not its other chunks. A number may be listed twice. If an option is given twice, the last counts.
+- A malformed list, 0, channel 10, a channel above 16, or `--midi` without `-o` exits 2. A track that the file lacks, a choice without notes, or a choice with a text score exits 1 and writes nothing. With no choice, a file without notes is just silent.
+- `stagger` saves MIDI with `--midi`, or if the output's name ends in .mid or .midi in any letter case. Otherwise it saves a score of the chosen part.
+- For a MIDI performance, every suggested release and press is on one of its ticks, saved or not. It's listed to the nearest millisecond, and `--pace` holds of the listed times. Of several ticks that have the same millisecond, the last is used.
+- A suggestion releases every chosen note that holds the key, in its own track and channel, and presses again each that lasts beyond the press. Both events have the note's velocity, and follow my own events at their tick. With no suggestions, the file is an exact copy.
+- A text score is saved as format 0, with a tempo of 120 beats a minute and 500 ticks a beat. Notes are on channel 1 with velocity 80, and at any one tick releases come before presses.
