@@ -2,6 +2,7 @@
 
 import file_details
 import io
+import ./choice { Choice }
 import ./keys
 import ./midi
 import ./performance { Performance }
@@ -12,13 +13,17 @@ import ./wav
 // What's wrong with a file, in words for the musician.
 pub data BadInput { message: Text }
 
-pub fn read_performance(path: Path) -> Performance {
+pub fn read_performance(path: Path, chosen: Choice) -> Performance {
   contents = io.read(path)
-  parse_performance(contents) catch e { fail bad_input(path, "{e}") }
+  if not midi.is_midi(contents) and not chosen.is_everything() {
+    fail bad_input(path, "choosing a track or a channel needs a MIDI file")
+  }
+
+  parse_performance(contents, chosen) catch e { fail bad_input(path, "{e}") }
 }
 
-fn parse_performance(contents: [u8]) -> Performance {
-  if midi.is_midi(contents) { midi.parse(contents) } else { score.parse(contents) }
+fn parse_performance(contents: [u8], chosen: Choice) -> Performance {
+  if midi.is_midi(contents) { midi.parse(contents, chosen) } else { score.parse(contents) }
 }
 
 // Reads every WAV file in the folder. Each is named for its key, as in F#3.wav.

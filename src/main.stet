@@ -5,6 +5,7 @@ import io
 import sockets
 import system
 import tasks
+import ./choice { Channels, Choice, Tracks }
 import ./inputs { BadInput }
 import ./mechanism { Spring }
 import ./mixer
@@ -23,6 +24,8 @@ data Options {
   strip: Seconds = 8,       // the most tape that a key has
   spring: Spring = 16,      // how many times faster a strip rewinds than it plays
   drag: DragPercent = 0.2,  // how much each extra strip slows the shaft
+  track: Tracks?,           // play only these tracks of a MIDI file, as in 2,3
+  channel: Channels?,       // play only these channels of a MIDI file
   command: Command,
 }
 
@@ -48,6 +51,8 @@ Options is cli.Cli {
   strip as "--strip SECONDS",
   spring as "--spring TIMES",
   drag as "--drag PERCENT",
+  track as "--track NUMBERS",
+  channel as "--channel NUMBERS",
   command as "COMMAND"
 }
 
@@ -59,7 +64,8 @@ type Session { played: Performance, tapes: List<Tape>, machine: Machine }
   claim @machine.has_strips_of(@tapes)
 
 fn load(options: Options, performance: cli.File, tones: cli.File) -> Session {
-  played = inputs.read_performance(performance.path())
+  chosen = Choice { tracks: options.track, channels: options.channel }
+  played = inputs.read_performance(performance.path(), chosen)
   dubbed = tapes.dub_all(inputs.read_tones(tones.path()), options.strip.units)
   machine = Machine(dubbed, options.drag.units, options.spring)
   Session { played, tapes: dubbed, machine }
@@ -150,7 +156,7 @@ claim never uses files except [files.read, io.save_or_print]
 claim before io.save_or_print(out, _) {
   any inputs.protect(performance, tones, checked) returned _ {
     out == checked
-      and (every inputs.read_performance(path) returned _ { path == performance })
+      and (every inputs.read_performance(path, _) returned _ { path == performance })
       and (every inputs.read_tones(path) returned _ { path == tones })
   }
 }

@@ -3,6 +3,7 @@
 must not panic
 
 import cursor { Cursor }
+import ./choice { Choice }
 import ./keys { Pitch }
 import ./performance { Millis, Note, Performance }
 
@@ -17,37 +18,56 @@ pub Unreadable is Shown {
   fn text(self) -> Text { @message }
 }
 
-// Channel 10, whose numbers are drums and not pitches.
-const percussion = 9
+// The file can be read, but lacks the part that was chosen.
+pub type NoSuchPart = no_track(Int) | no_notes
+
+pub NoSuchPart is Shown {
+  fn text(self) -> Text {
+    match self {
+      :no_track(number) => "it has no track {number}"
+      :no_notes => "the chosen part has no notes"
+    }
+  }
+}
+
+type Channel = Int where 1 <= it <= 16
 
 // `end` is none if nothing has ended the note yet.
-data TickNote { key: Pitch, start: Size, end: Size? = none }
+data TickNote { channel: Channel, key: Pitch, start: Size, end: Size? = none }
 data Tempo { tick: Size, micros_per_beat: u32 }
 data Track { notes: List<TickNote> = [], tempos: List<Tempo> = [], end: Size = 0 }
 
 type Event =
-  | on(channel: u8, key: Pitch)
-  | off(channel: u8, key: Pitch)
+  | on(channel: Channel, key: Pitch)
+  | off(channel: Channel, key: Pitch)
   | tempo(u32)
   | end_of_track
   | other
 
 pub fn is_midi(file: [u8]) -> Bool { file.starts_with("MThd") }
 
-pub fn parse(file: [u8]) -> Performance fails Unreadable {
+pub fn parse(file: [u8], chosen: Choice = Choice {}) -> Performance fails Unreadable | NoSuchPart {
   (ticks_per_beat, tracks) = read_chunks(file) catch cursor.Error(_) { fail Unreadable.truncated }
+  if chosen.tracks?.numbers.max() is some(last) and last > tracks.size {
+    fail NoSuchPart.no_track(last)
+  }
+
   tempo_map = TempoMap(ticks_per_beat, tracks.flat_map(track => track.tempos))
   var notes = List<Note>()
-  for track in tracks {
+  for index, track in tracks {
     for note in track.notes {
+      if not chosen.includes(index + 1, note.channel) { continue }
+
       start = tempo_map.millis(note.start)
 
       // However brief a note is, its pitch is kept.
-      end = Millis.of(max(tempo_map.millis(note.end else track.end), start + 1)) else fail :too_late
+      end = Millis.of(max(tempo_map.millis(note.end else track.end), start + 1))
+        else fail Unreadable.too_late
       notes.push(Note { key: note.key, start, end })
     }
   }
 
+  if notes.is_empty() and not chosen.is_everything() { fail NoSuchPart.no_notes }
   Performance(notes)
 }
 
@@ -73,7 +93,7 @@ fn read_chunks(file: [u8]) -> (TicksPerBeat, List<Track>) {
 
 fn read_track(body: [u8]) -> Track {
   var reader = cursor.new(body), track = Track {}, running_status = u8(0)
-  var unreleased = Map<(u8, Pitch), List<TickNote>>()
+  var unreleased = Map<(Channel, Pitch), List<TickNote>>()
   while not reader.is_at_end() {
     track.end = Size.of(track.end + read_number(edit reader)) else fail Unreadable.too_late
     now = track.end
@@ -82,7 +102,7 @@ fn read_track(body: [u8]) -> Track {
         // Some files strike a key twice and release it once, which mustn't leave it stuck.
         edit held = unreleased.get_or_insert((channel, key), [])
         if edit held.last() is some(earlier) { earlier.end = earlier.end else now }
-        held.push(TickNote { key, start: now })
+        held.push(TickNote { channel, key, start: now })
       }
       :off(channel, key) => if unreleased.get_or_insert((channel, key), []).pop() is some(note) {
         track.notes.push(TickNote { ..note, end: now })
@@ -104,7 +124,7 @@ fn read_event(edit reader: Cursor, edit running_status: u8) -> Event {
   match status {
     0x80..=0xef => {
       running_status = status
-      read_channel_event(edit reader, status >> 4, status & 0xf)
+      read_channel_event(edit reader, status >> 4, (status & 0xf) + 1)
     }
     0xf0 | 0xf7 => {
       _ = reader.bytes(read_number(edit reader))  // System exclusive
@@ -115,13 +135,12 @@ fn read_event(edit reader: Cursor, edit running_status: u8) -> Event {
   }
 }
 
-fn read_channel_event(edit reader: Cursor, kind: u8, channel: u8) -> Event {
+fn read_channel_event(edit reader: Cursor, kind: u8, channel: Channel) -> Event {
   first = reader.u8()
 
   // A program or a pressure has one byte.
   second = if kind is 0xc | 0xd { u8(0) } else { reader.u8() }
   if first >= 0x80 or second >= 0x80 { fail Unreadable.damaged }
-  if channel == percussion { return :other }
 
   match kind {
     0x9 if second > 0 => :on(channel, first)

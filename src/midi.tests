@@ -1,3 +1,4 @@
+import ./choice { Tracks }
 import ./sketches { is_down, midi_file, note }
 
 fn notes_in(tracks: [Str]) -> List<Note> { parse(midi_file(tracks)).notes }
@@ -84,3 +85,10 @@ test "a file that can't be used says why" {
   file[each(9, 12)] = 0xe7
   expect parse(file) fails :unsupported
 }
+
+test "a note that isn't chosen can't make the performance too long" {
+  file = midi_file(["00 903c40  02 3c00", "ffffff7f 903e40"])
+  expect parse(file, Choice { tracks: Tracks { numbers: [1] } }).notes == [note(60, 0, 10)]
+}
+
+test "with no choice, a file without notes is silent" { expect notes_in(["00 ff2f00"]) == [] }
