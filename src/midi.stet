@@ -6,6 +6,7 @@ import cursor { Cursor }
 import ./choice { Choice }
 import ./keys { Pitch }
 import ./performance { Millis, Note, Performance }
+import ./tempo { Tempo, TempoMap, TicksPerBeat }
 
 pub table Unreadable | message: Str {
   truncated          | "the MIDI file is incomplete"
@@ -34,7 +35,6 @@ type Channel = Int where 1 <= it <= 16
 
 // `end` is none if nothing has ended the note yet.
 data TickNote { channel: Channel, key: Pitch, start: Size, end: Size? = none }
-data Tempo { tick: Size, micros_per_beat: u32 }
 data Track { notes: List<TickNote> = [], tempos: List<Tempo> = [], end: Size = 0 }
 
 type Event =
@@ -52,17 +52,18 @@ pub fn parse(file: [u8], chosen: Choice = Choice {}) -> Performance fails Unread
     fail NoSuchPart.no_track(last)
   }
 
-  tempo_map = TempoMap(ticks_per_beat, tracks.flat_map(track => track.tempos))
+  tempo_map = TempoMap.of(ticks_per_beat, tracks.flat_map(track => track.tempos))
+    else fail Unreadable.too_late
   var notes = List<Note>()
   for index, track in tracks {
     for note in track.notes {
       if not chosen.includes(index + 1, note.channel) { continue }
 
-      start = tempo_map.millis(note.start)
+      start = tempo_map.millis(note.start) else fail Unreadable.too_late
+      released = tempo_map.millis(note.end else track.end) else fail Unreadable.too_late
 
       // However brief a note is, its pitch is kept.
-      end = Millis.of(max(tempo_map.millis(note.end else track.end), start + 1))
-        else fail Unreadable.too_late
+      end = Millis.of(max(released, start + 1)) else fail Unreadable.too_late
       notes.push(Note { key: note.key, start, end })
     }
   }
@@ -70,8 +71,6 @@ pub fn parse(file: [u8], chosen: Choice = Choice {}) -> Performance fails Unread
   if notes.is_empty() and not chosen.is_everything() { fail NoSuchPart.no_notes }
   Performance(notes)
 }
-
-type TicksPerBeat = Int where 1 <= it < 0x8000
 
 fn read_chunks(file: [u8]) -> (TicksPerBeat, List<Track>) {
   var reader = cursor.new(file)
@@ -169,35 +168,4 @@ fn read_number(edit reader: Cursor) -> u32 {
   }
 
   fail Unreadable.damaged
-}
-
-// `elapsed` is the time of the change in microseconds, multiplied by the ticks in a beat. That's
-// exact, so rounding doesn't build up over many changes.
-data TimedTempo { tempo: Tempo, elapsed: Size }
-
-fn TimedTempo.elapsed_at(self, tick: Size) -> Size fails Unreadable {
-  since = i128(tick - @tempo.tick) * @tempo.micros_per_beat
-  Size.of(since + @elapsed) else fail :too_late
-}
-
-// MIDI plays at 120 beats a minute until it's told otherwise.
-const opening_tempo = TimedTempo { tempo: Tempo { tick: 0, micros_per_beat: 500_000 }, elapsed: 0 }
-
-type TempoMap { ticks_per_beat: TicksPerBeat, changes: List<TimedTempo> }
-
-fn TempoMap.new(ticks_per_beat: TicksPerBeat, tempos: [Tempo]) -> TempoMap fails Unreadable {
-  var changes = List<TimedTempo>(), current = opening_tempo
-  for tempo in tempos.sorted_by(change => change.tick) {
-    current = TimedTempo { tempo, elapsed: current.elapsed_at(tempo.tick) }
-    changes.push(current)
-  }
-
-  TempoMap { ticks_per_beat, changes }
-}
-
-// The millisecond that's nearest to a tick.
-fn TempoMap.millis(self, tick: Size) -> Millis fails Unreadable {
-  past = @changes[..@changes.partition_point(change => change.tempo.tick <= tick)]
-  elapsed = (past.last() else opening_tempo).elapsed_at(tick)
-  Millis.of((elapsed / @ticks_per_beat + 500) / 1000) else fail :too_late
 }
