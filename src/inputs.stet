@@ -3,6 +3,7 @@
 import file_details
 import io
 import ./choice { Choice }
+import ./grid { Grid }
 import ./keys
 import ./midi
 import ./performance { Performance }
@@ -13,7 +14,24 @@ import ./wav
 // What's wrong with a file, in words for the musician.
 pub data BadInput { message: Text }
 
-pub fn read_performance(path: Path, chosen: Choice) -> Performance {
+// A performance, and what it was read from.
+pub type Piece = text(Performance) | song(midi.Song)
+
+pub fn Piece.played(self) -> read Performance {
+  match self {
+    :text(played) => played
+    :song(song) => song.played
+  }
+}
+
+pub fn Piece.grid(self) -> Grid {
+  match self {
+    :text(_) => Grid {}
+    :song(song) => song.grid()
+  }
+}
+
+pub fn read_performance(path: Path, chosen: Choice) -> Piece {
   contents = io.read(path)
   if not midi.is_midi(contents) and not chosen.is_everything() {
     fail bad_input(path, "choosing a track or a channel needs a MIDI file")
@@ -22,8 +40,12 @@ pub fn read_performance(path: Path, chosen: Choice) -> Performance {
   parse_performance(contents, chosen) catch e { fail bad_input(path, "{e}") }
 }
 
-fn parse_performance(contents: [u8], chosen: Choice) -> Performance {
-  if midi.is_midi(contents) { midi.parse(contents, chosen) } else { score.parse(contents) }
+fn parse_performance(contents: [u8], chosen: Choice) -> Piece {
+  if midi.is_midi(contents) {
+    :song(midi.parse(contents, chosen))
+  } else {
+    :text(score.parse(contents))
+  }
 }
 
 // Reads every WAV file in the folder. Each is named for its key, as in F#3.wav.

@@ -6,11 +6,10 @@ import sockets
 import system
 import tasks
 import ./choice { Channels, Choice, Tracks }
-import ./inputs { BadInput }
+import ./inputs { BadInput, Piece }
 import ./mechanism { Spring }
 import ./mixer
 import ./motion
-import ./performance { Performance }
 import ./planner
 import ./playback
 import ./report
@@ -60,23 +59,23 @@ Render is cli.Cli { out as "-o --out", volume as "--volume PERCENT" }
 Stagger is cli.Cli { out as "-o --out", pace as "--pace SECONDS" }
 
 // A performance, and the keyboard that it's played on.
-type Session { played: Performance, tapes: List<Tape>, machine: Machine }
+type Session { piece: Piece, tapes: List<Tape>, machine: Machine }
   claim @machine.has_strips_of(@tapes)
 
 fn load(options: Options, performance: cli.File, tones: cli.File) -> Session {
   chosen = Choice { tracks: options.track, channels: options.channel }
-  played = inputs.read_performance(performance.path(), chosen)
+  piece = inputs.read_performance(performance.path(), chosen)
   dubbed = tapes.dub_all(inputs.read_tones(tones.path()), options.strip.units)
   machine = Machine(dubbed, options.drag.units, options.spring)
-  Session { played, tapes: dubbed, machine }
+  Session { piece, tapes: dubbed, machine }
 }
 
 fn list_cuts(session: Session) {
   claim before report.list_cuts(cuts) {
-    motion.lists_cuts(cuts, session.played.notes, session.machine)
+    motion.lists_cuts(cuts, session.piece.played().notes, session.machine)
   }
 
-  io.write_stdout(report.list_cuts(playback.find_cuts(session.played, session.machine)))
+  io.write_stdout(report.list_cuts(playback.find_cuts(session.piece.played(), session.machine)))
 }
 
 fn render(session: Session, settings: Render) {
@@ -88,24 +87,24 @@ fn render(session: Session, settings: Render) {
 // Returns what to tell the musician about it.
 fn write_sound(session: Session, volume: mixer.Volume, add: fn([u8]) fails io.Error) -> Text {
   claim before report.list_cuts(cuts) {
-    motion.lists_cuts(cuts, session.played.notes, session.machine)
+    motion.lists_cuts(cuts, session.piece.played().notes, session.machine)
   }
 
-  rendered = mixer.render(session.played, session.machine, session.tapes, volume, add)
+  rendered = mixer.render(session.piece.played(), session.machine, session.tapes, volume, add)
   report.list_cuts(rendered.cuts) + report.clipping(volume, rendered.highest_clean_volume)
 }
 
 fn stagger(session: Session, settings: Stagger) {
   // The rules on suggestions hold of the score that's saved, and of the one that's replayed.
   claim before score.write(saved) {
-    any planner.stagger(_, _, _) returned suggested {
-      revision.keeps_rules(session.played.notes, saved.notes, suggested.lifts)
+    any planner.stagger(_, _, _, _) returned suggested {
+      revision.keeps_rules(session.piece.played().notes, saved.notes, suggested.lifts)
     }
   }
 
   claim before report.list_lifts(lifts) {
     any playback.find_cuts(replayed, _) returned _ {
-      revision.keeps_rules(session.played.notes, replayed.notes, lifts)
+      revision.keeps_rules(session.piece.played().notes, replayed.notes, lifts)
     }
   }
 
@@ -115,7 +114,12 @@ fn stagger(session: Session, settings: Stagger) {
     }
   }
 
-  suggested = planner.stagger(session.played, session.machine, settings.pace.units)
+  suggested = planner.stagger(
+    session.piece.played(),
+    session.machine,
+    settings.pace.units,
+    session.piece.grid(),
+  )
   revised = suggested.performance()
   var is_stdout_taken = false
   if settings.out is some(out) {

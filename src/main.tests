@@ -271,3 +271,33 @@ test "a part that isn't there is refused, and nothing is written" with scenarios
     expect read_file_bytes("out") is none
   })
 }
+
+// examples/hymn.txt, at 96 ticks a beat and 60 beats a minute.
+fn hymn() -> List<u8> {
+  midi_file(
+    [
+      "00 ff5103 0f4240",
+      "00 903040 00 3740 00 4040  8900 3000 00 3700 00 4000"
+        + "0a 3040 00 3940 00 4140  8520 3000 00 3900 00 4100",
+      "8140 904340 8110 4300  00 4840 8110 4800  00 4740 8220 4700  8360 4540 8140 4500  00 4840 8300 4800",
+    ],
+    ticks_per_beat: 96,
+  )
+}
+
+test "the hymn's suggestions fall on its ticks, and it loses no note" with scenarios {
+  with_tool(() => {
+    write_file("hymn.mid", hymn())
+    write_file("long/C5.wav", wav_file(1000, [20_000; 9000]))
+    expect run_command("cuts hymn.mid long").stdout.starts_with("4 notes cut short:")
+
+    (suggestions, still_cut) = run_command("stagger hymn.mid long").stdout.cut_text("\n\n")
+    expect still_cut == "No notes cut short.\n"
+    expect suggestions.lines().size == 2 + 4
+    for row in suggestions.lines()[2..] {
+      for word in row.words().list()[1..3] {
+        expect any tick in 0..2000 { (tick * 1000 + 48) / 96 == millis_in(word) }
+      }
+    }
+  })
+}

@@ -4,6 +4,7 @@ must not panic
 
 import cursor { Cursor }
 import ./choice { Choice }
+import ./grid { Grid }
 import ./keys { Pitch }
 import ./performance { Millis, Note, Performance }
 import ./tempo { Tempo, TempoMap, TicksPerBeat }
@@ -44,9 +45,14 @@ type Event =
   | end_of_track
   | other
 
+// The chosen part of a file.
+pub type Song { pub readonly played: Performance, tempo_map: TempoMap }
+
+pub fn Song.grid(self) -> Grid { Grid { tempo_map: @tempo_map } }
+
 pub fn is_midi(file: [u8]) -> Bool { file.starts_with("MThd") }
 
-pub fn parse(file: [u8], chosen: Choice = Choice {}) -> Performance fails Unreadable | NoSuchPart {
+pub fn parse(file: [u8], chosen: Choice = Choice {}) -> Song fails Unreadable | NoSuchPart {
   (ticks_per_beat, tracks) = read_chunks(file) catch cursor.Error(_) { fail Unreadable.truncated }
   if chosen.tracks?.numbers.max() is some(last) and last > tracks.size {
     fail NoSuchPart.no_track(last)
@@ -69,7 +75,7 @@ pub fn parse(file: [u8], chosen: Choice = Choice {}) -> Performance fails Unread
   }
 
   if notes.is_empty() and not chosen.is_everything() { fail NoSuchPart.no_notes }
-  Performance(notes)
+  Song { played: Performance(notes), tempo_map }
 }
 
 fn read_chunks(file: [u8]) -> (TicksPerBeat, List<Track>) {

@@ -1,7 +1,7 @@
 import ./choice { Tracks }
 import ./sketches { is_down, midi_file, note }
 
-fn notes_in(tracks: [Str]) -> List<Note> { parse(midi_file(tracks)).notes }
+fn notes_in(tracks: [Str]) -> List<Note> { parse(midi_file(tracks)).played.notes }
 
 test "running status, both kinds of release, and events that don't matter" {
   track = "00 ff0302 6869  00 c005  00 f0027ef7  00 903c40  02 4040  08 3c00  00 b0407f  8100 804000  00 ff2f00"
@@ -88,7 +88,7 @@ test "a file that can't be used says why" {
 
 test "a note that isn't chosen can't make the performance too long" {
   file = midi_file(["00 903c40  02 3c00", "ffffff7f 903e40"])
-  expect parse(file, Choice { tracks: Tracks { numbers: [1] } }).notes == [note(60, 0, 10)]
+  expect parse(file, Choice { tracks: Tracks { numbers: [1] } }).played.notes == [note(60, 0, 10)]
 }
 
 test "with no choice, a file without notes is silent" { expect notes_in(["00 ff2f00"]) == [] }

@@ -6,7 +6,10 @@
 // tape, so it needs the fewest lifts.
 //
 // It looks ahead as if the shaft ran at full speed, so drag can only leave it tape to spare.
+//
+// Keys move only on the grid, so a deadline is rounded down to it, and a wait is rounded up.
 
+import ./grid { Grid }
 import ./keys { key_count }
 import ./lookahead { Company }
 import ./mechanism { tape_per_milli }
@@ -22,6 +25,7 @@ pub type Pace = Int where 1 <= it <= max_millis
 // Notes are named by their indexes in the revision.
 type Planner {
   pace: Pace,
+  grid: Grid,
   company: Company,
   transport: Transport,
   revision: Revision,
@@ -78,7 +82,12 @@ data Need { note: Size, earliest: Millis, latest: Deadline, turn: Pace }
 // A deadline may have passed before the performance began.
 type Deadline = Int where -max_millis <= it <= max_millis
 
-pub fn stagger(played: Performance, machine: Machine, pace: Pace) -> Revision {
+pub fn stagger(
+  played: Performance,
+  machine: Machine,
+  pace: Pace,
+  grid: Grid = Grid {},
+) -> Revision {
   // So all that's claimed of a Revision holds between the suggestions and this performance.
   claim result.original == played.notes
   claim terminates
@@ -88,6 +97,7 @@ pub fn stagger(played: Performance, machine: Machine, pace: Pace) -> Revision {
 
   var planner = Planner {
     pace,
+    grid,
     company: Company(played.notes, pace + 2),  // An anchor overlaps a lift at both ends.
     transport: Transport(machine),
     revision: Revision(played),
@@ -180,6 +190,9 @@ fn Planner.lift_if_due(edit self) -> Int {
   claim @revision.original == old @revision.original
 
   now = @transport.now
+  next_chance = @grid.at_or_after(now)
+  if next_chance > now { return next_chance }
+
   proof pigeonhole_in_range(@down, index => @revision.notes[index].key, 0, key_count)
   needs = @down.filter_map(index => @need(index)).sorted_by(need => need.latest)
   prove every need in needs {
@@ -210,7 +223,9 @@ fn Planner.turn_times(self, needs: [Need]) -> List<Int> {
 
   var times = List.filled(needs.size, 0), next_turn = Int.max_value()
   for at, need in reverse needs {
-    next_turn = min(need.latest, next_turn - need.turn)
+    // A turn ends with a press, and then a pause for the player.
+    back_by = @grid.at_or_before(next_turn - @pace)
+    next_turn = min(need.latest, @grid.at_or_before(back_by - (need.turn - @pace)))
     soonest = max(max(need.earliest, @next_release), min(@turn_ends, need.latest))
     times[at] = max(next_turn, soonest)
   }
@@ -233,22 +248,25 @@ fn Planner.need(self, index: Size) -> Need? {
     need.note == index and need.earliest > @revision.notes[index].start
   }
 
+  if @shortfall(index) <= 0 { return none }
+
   note = @revision.notes[index]
   strip = @transport.voices[note.key].strip
   now = @transport.now
-  earliest = max(now, note.start + @pace)
-  last_press = note.end - @pace
-  if @shortfall(index) <= 0 or earliest + @pace > last_press { return none }
+  earliest = @grid.at_or_after(max(now, note.start + @pace))
+  last_press = @grid.at_or_before(note.end - @pace)
+  if earliest + @pace > last_press { return none }
 
   // The key has to be back down before the last of the others comes up, if there's time for that.
   runs_out = now + strip.time_left()
   alone_at = @company.lasts_until(note.key, min(runs_out, last_press - @pace))
-  back_by = if earliest + @pace < alone_at { min(alone_at - 1, last_press) } else { last_press }
+  in_company = @grid.at_or_before(alone_at - 1)
+  back_by = if earliest + @pace <= in_company { min(in_company, last_press) } else { last_press }
 
   // A lift that ends at `back_by` also keeps the tape from being played in the meantime.
   used = strip.position.ceil_div(tape_per_milli)
   until_home = (used + back_by - now).ceil_div(@transport.spring + 1)
-  latest = min(runs_out, back_by - @gap(index, until_home))
+  latest = @grid.at_or_before(min(runs_out, back_by - @gap(index, until_home)))
 
   // Lifts overlap only if there are too many keys to take whole turns within one strip's length.
   whole_turn = @gap(index, (used + latest - now).ceil_div(@transport.spring)) + @pace
@@ -289,7 +307,8 @@ fn Planner.try_lift(edit self, need: Need) -> Bool {
 
   position = @transport.voices[note.key].strip.position
   gap = @gap(need.note, position.ceil_div(tape_per_milli * @transport.spring))
-  press = min(now + gap, min(@sounds_until(anchor) - 1, note.end - @pace))
+  last_press = @grid.at_or_before(min(@sounds_until(anchor) - 1, note.end - @pace))
+  press = min(@grid.at_or_after(now + gap), last_press)
   if press < now + @pace { return false }
 
   @lift(need.note, anchor, press)

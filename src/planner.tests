@@ -4,6 +4,7 @@ import ./performance { Note }
 import ./playback
 import ./revision { Lift }
 import ./sketches { Build, Stroke, is_down, machine_of, note, performance_of, uniform }
+import ./tempo { Tempo, TempoMap, TicksPerBeat }
 
 fn lifts_for(notes: List<Note>, machine: Machine = uniform(8000)) -> List<Lift> {
   stagger(Performance(notes), machine, 50).lifts
@@ -90,16 +91,49 @@ test "the keys of a chord aren't all up together while other notes sound" {
   }
 }
 
+fn steady(ticks_per_beat: TicksPerBeat, micros_per_beat: u32) -> Grid {
+  Grid {
+    tempo_map: TempoMap.of(ticks_per_beat, [Tempo { tick: 0, micros_per_beat }])
+      else panic("it isn't late"),
+  }
+}
+
+test "with ticks, a key goes up at the one before its time, and down at the one after" {
+  expect stagger(Performance(chord(2, 0, 11_400)), uniform(8000), 50, steady(1, 150_000)).lifts == [
+    Lift { key: 0, release: 7500, press: 7800, anchor: 1 },
+    Lift { key: 1, release: 7950, press: 8250, anchor: 0 },
+  ]
+}
+
+test "a chord goes on at any ordinary length of tick" {
+  grid = steady(each(24, 96, 480, 960), each(333_333, 1_000_000))
+  played = Performance(chord(each(2, 3, 10), 0, each(8100, 16_500, 60_000)))
+  machine = uniform(8000, drag: each(0, 20), spring: each(2, 16))
+  expect playback.find_cuts(stagger(played, machine, 50, grid).performance(), machine) == []
+}
+
+test "a release is left out if no two ticks fit inside the note" {
+  grid = steady(1, each(0, 6_000_000, 16_000_000))
+  expect stagger(Performance(chord(2, 0, 12_000)), uniform(8000), 50, grid).lifts == []
+}
+
 type QuickPace = Int where 1 <= it <= 4
+type TickMicros = Int where 300 <= it <= 9000
 
 test "suggestions keep the music, and can be played" (
   strokes: List<Stroke>,
   build: Build,
   pace: QuickPace,
+  tick: TickMicros?,
 ) {
   played = performance_of(strokes)
   machine = machine_of(build)
-  suggested = stagger(played, machine, pace)
+  suggested = stagger(
+    played,
+    machine,
+    pace,
+    if tick is some(micros) { steady(1, u32(micros)) } else { Grid {} },
+  )
   lifts = suggested.lifts
   revised = Performance(suggested.notes).notes
   expect revised == suggested.notes.sorted_by(part => (part.start, part.key))
@@ -115,6 +149,11 @@ test "suggestions keep the music, and can be played" (
   for at, lift in lifts {
     expect lift.press - lift.release >= pace
     expect at == 0 or lift.release - lifts[at - 1].release >= pace
+    if tick is some(micros) {
+      for time in [lift.release, lift.press] {
+        expect any count in 0..500 { (count * micros + 500) / 1000 == time }
+      }
+    }
 
     // The anchor isn't merely down: it's heard until the lifted key is back.
     expect readings.count(

@@ -44,9 +44,9 @@ pub fn wav_file(rate: wav.Rate, samples: [i16]) -> List<u8> {
   file
 }
 
-// Each track is in hex. A beat has 100 ticks, so a tick is 5 ms until the tempo changes.
-pub fn midi_file(tracks: [Str]) -> List<u8> {
-  var file = concat(["MThd", [0, 0, 0, 6, 0, 1, 0, u8(tracks.size), 0, 100]])
+// Each track is in hex. With 100 ticks in a beat, a tick is 5 ms until the tempo changes.
+pub fn midi_file(tracks: [Str], ticks_per_beat: u16 = 100) -> List<u8> {
+  var file = concat(["MThd", [0, 0, 0, 6, 0, 1, 0, u8(tracks.size)], ticks_per_beat.be_bytes()])
   for track in tracks {
     body = codec.from_hex(track.replace(" ", "")) else panic("that isn't hex")
     file += concat(["MTrk", u32(body.size).be_bytes(), body])

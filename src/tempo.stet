@@ -36,6 +36,35 @@ pub fn TempoMap.of(ticks_per_beat: TicksPerBeat, tempos: [Tempo]) -> TempoMap? {
 // The millisecond that's nearest to a tick, or none if that's too late.
 pub fn TempoMap.millis(self, tick: Size) -> Millis? {
   past = @changes[..@changes.partition_point(change => change.tempo.tick <= tick)]
-  elapsed = try (past.last() else opening_tempo).elapsed_at(tick)
-  Millis.of((elapsed / @ticks_per_beat + 500) / 1000)
+  Millis.of(@nearest_milli(try (past.last() else opening_tempo).elapsed_at(tick)))
+}
+
+fn TempoMap.nearest_milli(self, elapsed: Size) -> Size { (elapsed / @ticks_per_beat + 500) / 1000 }
+
+// A tick, its millisecond, and that of the tick after it.
+pub data Ticks { last: Int, last_time: Size, next_time: Size? }
+
+// Finds the last tick whose millisecond isn't after `time`.
+pub fn TempoMap.ticks_around(self, time: Millis) -> Ticks {
+  latest = (time * 1000 + 500) * @ticks_per_beat - 1
+  past = @changes[..@changes.partition_point(change => change.elapsed <= latest)]
+  change = past.last() else opening_tempo
+  step = Int(change.tempo.micros_per_beat)
+
+  // A tempo of 0 takes no time, so if it's still in force, no later tick has a later time.
+  if step == 0 {
+    return Ticks {
+      last: change.tempo.tick,
+      last_time: @nearest_milli(change.elapsed),
+      next_time: none,
+    }
+  }
+
+  steps = (latest - change.elapsed) / step
+  elapsed = change.elapsed + steps * step
+  Ticks {
+    last: change.tempo.tick + steps,
+    last_time: @nearest_milli(elapsed),
+    next_time: @nearest_milli(elapsed + step),
+  }
 }
