@@ -8,6 +8,7 @@ import tasks
 import ./choice { Channels, Choice, Tracks }
 import ./inputs { BadInput, Piece }
 import ./mechanism { Spring }
+import ./midi_writer { TooLarge }
 import ./mixer
 import ./motion
 import ./planner
@@ -39,8 +40,9 @@ data Render {
 }
 
 data Stagger {
-  out: cli.File?,        // also write a score that has the suggestions in it
+  out: cli.File?,        // also write the performance with the suggestions in it
   pace: Seconds = 0.05,  // the least time between the movements that it suggests
+  midi: Bool,            // write MIDI, even if the name doesn't end in .mid or .midi
 }
 
 type Seconds = Decimal(3) where 0.001 <= it <= 43_200
@@ -124,13 +126,22 @@ fn stagger(session: Session, settings: Stagger) {
   var is_stdout_taken = false
   if settings.out is some(out) {
     is_stdout_taken = is_stdout(out.path())
-    text = score.write(revised)
-    save(out.path(), add => add(text))
+    contents = if settings.midi or is_named_as_midi(out.text()) {
+      midi_writer.write(revised) catch TooLarge(_) { fail io.error(out.path(), :too_large) }
+    } else {
+      score.write(revised).into_bytes()
+    }
+
+    save(out.path(), add => add(contents))
   }
 
   still_cut = playback.find_cuts(revised, session.machine)
   summary = "{report.list_lifts(suggested.lifts)}\n{report.list_cuts(still_cut)}"
   if is_stdout_taken { io.print_error(summary.trim_end()) } else { io.write_stdout(summary) }
+}
+
+fn is_named_as_midi(name: Str) -> Bool {
+  [".mid", ".midi"].any(ending => name.lower_ascii().ends_with(ending))
 }
 
 // If a signal such as Ctrl-C arrives, the unfinished file is removed before the program ends.
@@ -181,6 +192,10 @@ fn run(options: Options) {
 
 fn main() -> u8 {
   options = cli.read<Options>("tapestrip") catch e { return cli.report(e) }
+  if options.command is :stagger(_, _, settings) and settings.midi and settings.out is none {
+    return cli.report(cli.invalid("tapestrip", "--midi needs -o"))
+  }
+
   run(options) catch e {
     return match e {
       BadInput(bad) => io.report(1, "tapestrip: {system.unquoted_line(bad.message)}")

@@ -301,3 +301,75 @@ test "the hymn's suggestions fall on its ticks, and it loses no note" with scena
     }
   })
 }
+
+// One tone, which is slowed down so far that the low keys have whole strips.
+fn write_high_tone() { write_file("high/C9.wav", wav_file(1024, [0x4141; 256])) }
+
+test "a score that's saved as MIDI has the revised notes" with scenarios {
+  with_tool(() => {
+    write_high_tone()
+    write_file("chord.txt", "0 12 C3 G3\n2 1.5 C4\n")
+    suggestions = """
+      2 releases suggested:
+      key  release  press again  keep holding
+      C3     7.733        7.968  G3
+      G3     8.018        8.253  C3
+
+      No notes cut short.
+
+      """
+    expect run_command("stagger chord.txt high -o out.MID") == CommandResult { stdout: suggestions }
+
+    cuts = """
+      5 notes cut short:
+      key  pressed  runs out  released   lost
+      C3     0.000     1.002     7.733  6.731
+      G3     0.000     1.002     8.018  7.016
+      C4     2.000     3.000     3.500  0.500
+      C3     7.968     8.969    12.000  3.031
+      G3     8.253     9.254    12.000  2.746
+
+      """
+    expect run_command("cuts out.MID high --track 1 --channel 1,2 --strip 1")
+      == CommandResult { stdout: cuts }
+    expect run_command("stagger out.MID high --channel 2 -o again.mid")
+      == refusal("out.MID: the chosen part has no notes")
+    expect run_command("render out.MID high --track 1,2 -o out.wav")
+      == refusal("out.MID: it has no track 2")
+    expect read_file_bytes("again.mid") is none and read_file_bytes("out.wav") is none
+  })
+}
+
+test "--midi saves MIDI under any name, even with nothing to suggest" with scenarios {
+  with_tool(() => {
+    write_high_tone()
+    write_file("lone.txt", "0 10 C3\n10 1 G3\n")
+    cuts = """
+      1 note cut short:
+      key  pressed  runs out  released   lost
+      C3     0.000     8.000    10.000  2.000
+
+      """
+    expect run_command("stagger lone.txt high --midi -o saved")
+      == CommandResult { stdout: "No releases to suggest.\n\n{cuts}" }
+    expect run_command("cuts saved high --channel 1") == CommandResult { stdout: cuts }
+    expect run_command("cuts lone.txt high --track 1")
+      == refusal("lone.txt: choosing a track or a channel needs a MIDI file")
+    expect run_command("cuts saved high --channel 1,10").exit_code == 2
+    expect run_command("stagger lone.txt high --midi").exit_code == 2
+  })
+}
+
+test "only the end of the output's name asks for MIDI" with scenarios {
+  with_tool(() => {
+    for (name, opening) in [
+      ("a.mid", "MThd"),
+      ("b.MiDi", "MThd"),
+      ("c.mid.txt", "#"),
+      ("amid", "#"),
+    ] {
+      expect run_command("stagger chord.txt tones -o {name}").exit_code == 0
+      expect read_file_bytes(name)?.starts_with(opening) == true
+    }
+  })
+}

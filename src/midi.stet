@@ -32,7 +32,7 @@ pub NoSuchPart is Shown {
   }
 }
 
-type Channel = Int where 1 <= it <= 16
+pub type Channel = Int where 1 <= it <= 16
 
 // `end` is none if nothing has ended the note yet.
 data TickNote { channel: Channel, key: Pitch, start: Size, end: Size? = none }
