@@ -11,10 +11,11 @@ import ./mechanism { Spring }
 import ./midi_writer { TooLarge }
 import ./mixer
 import ./motion
+import ./performance { Performance }
 import ./planner
 import ./playback
 import ./report
-import ./revision
+import ./revision { Lift }
 import ./score
 import ./tapes { Tape }
 import ./transport { Machine }
@@ -127,7 +128,9 @@ fn stagger(session: Session, settings: Stagger) {
   if settings.out is some(out) {
     is_stdout_taken = is_stdout(out.path())
     contents = if settings.midi or is_named_as_midi(out.text()) {
-      midi_writer.write(revised) catch TooLarge(_) { fail io.error(out.path(), :too_large) }
+      as_midi(session.piece, suggested.lifts, revised) catch TooLarge(_) {
+        fail io.error(out.path(), :too_large)
+      }
     } else {
       score.write(revised).into_bytes()
     }
@@ -138,6 +141,13 @@ fn stagger(session: Session, settings: Stagger) {
   still_cut = playback.find_cuts(revised, session.machine)
   summary = "{report.list_lifts(suggested.lifts)}\n{report.list_cuts(still_cut)}"
   if is_stdout_taken { io.print_error(summary.trim_end()) } else { io.write_stdout(summary) }
+}
+
+fn as_midi(piece: Piece, lifts: [Lift], revised: Performance) -> List<u8> {
+  match piece {
+    :text(_) => midi_writer.write(revised)
+    :song(song) => midi_writer.revise(song, lifts)
+  }
 }
 
 fn is_named_as_midi(name: Str) -> Bool {

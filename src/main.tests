@@ -373,3 +373,39 @@ test "only the end of the output's name asks for MIDI" with scenarios {
     }
   })
 }
+
+test "a song is saved with releases in the chosen part alone" with scenarios {
+  with_tool(() => {
+    write_file("song.mid", song())
+    options = "tones --track 2 --drag 0"
+    stdout = """
+      2 releases suggested:
+      key  release  press again  keep holding
+      C4     0.900        0.950  E4
+      E4     1.000        1.050  C4
+
+      No notes cut short.
+
+      """
+    expect run_command("stagger song.mid {options} -o new.mid") == CommandResult { stdout }
+    expect read_file_bytes("new.mid") == midi_file([
+      "00 ff5103 0f4240",
+      "00 903c40  00 914041  5a 803c40  05 903c40  05 814041  05 914041  2d 803c00  00 814000",
+      "00 914342  8116 4300",
+      "00 992440  8116 2400",
+    ])
+
+    // Now there's nothing to suggest.
+    expect run_command("stagger new.mid {options} -o copy.mid").exit_code == 0
+    expect read_file_bytes("copy.mid") == read_file_bytes("new.mid")
+  })
+}
+
+test "a song is never overwritten, and is saved whole or not at all" with scenarios {
+  with_tool(() => {
+    write_file("song.mid", song())
+    expect run_command("stagger song.mid tones -o song.mid")
+      == refusal("song.mid: the output can't be the performance")
+    check_all_or_nothing("stagger song.mid tones -o new.mid")
+  })
+}

@@ -35,18 +35,32 @@ pub NoSuchPart is Shown {
 pub type Channel = Int where 1 <= it <= 16
 
 // `end` is none if nothing has ended the note yet.
-data TickNote { channel: Channel, key: Pitch, start: Size, end: Size? = none }
-data Track { notes: List<TickNote> = [], tempos: List<Tempo> = [], end: Size = 0 }
+data TickNote { channel: Channel, key: Pitch, velocity: u8, start: Size, end: Size? = none }
 
-type Event =
-  | on(channel: Channel, key: Pitch)
+// Where a track's events are in the file.
+pub data Extent { start: Size, size: Size }
+
+data Track { extent: Extent, notes: List<TickNote> = [], tempos: List<Tempo> = [], end: Size = 0 }
+
+pub type Event =
+  | on(channel: Channel, key: Pitch, velocity: u8)
   | off(channel: Channel, key: Pitch)
   | tempo(u32)
   | end_of_track
   | other
 
-// The chosen part of a file.
-pub type Song { pub readonly played: Performance, tempo_map: TempoMap }
+// A note as the file has it, which may overlap others on its key.
+pub data Strike { track: Size, channel: Channel, velocity: u8, note: Note }
+
+// A file, and the part of it that was chosen.
+pub type Song {
+  pub readonly file: List<u8>,
+  pub readonly extents: List<Extent>,
+  pub readonly tempo_map: TempoMap,
+  pub readonly chosen: Choice,
+  pub readonly strikes: List<Strike>,  // Each track's are in order of release.
+  pub readonly played: Performance,
+}
 
 pub fn Song.grid(self) -> Grid { Grid { tempo_map: @tempo_map } }
 
@@ -60,7 +74,7 @@ pub fn parse(file: [u8], chosen: Choice = Choice {}) -> Song fails Unreadable | 
 
   tempo_map = TempoMap.of(ticks_per_beat, tracks.flat_map(track => track.tempos))
     else fail Unreadable.too_late
-  var notes = List<Note>()
+  var strikes = List<Strike>()
   for index, track in tracks {
     for note in track.notes {
       if not chosen.includes(index + 1, note.channel) { continue }
@@ -70,12 +84,18 @@ pub fn parse(file: [u8], chosen: Choice = Choice {}) -> Song fails Unreadable | 
 
       // However brief a note is, its pitch is kept.
       end = Millis.of(max(released, start + 1)) else fail Unreadable.too_late
-      notes.push(Note { key: note.key, start, end })
+      strikes.push(Strike {
+        track: index + 1,
+        channel: note.channel,
+        velocity: note.velocity,
+        note: Note { key: note.key, start, end },
+      })
     }
   }
 
-  if notes.is_empty() and not chosen.is_everything() { fail NoSuchPart.no_notes }
-  Song { played: Performance(notes), tempo_map }
+  if strikes.is_empty() and not chosen.is_everything() { fail NoSuchPart.no_notes }
+  played = Performance(strikes.map(strike => strike.note))
+  Song { file, extents: tracks.map(track => track.extent), tempo_map, chosen, strikes, played }
 }
 
 fn read_chunks(file: [u8]) -> (TicksPerBeat, List<Track>) {
@@ -89,25 +109,27 @@ fn read_chunks(file: [u8]) -> (TicksPerBeat, List<Track>) {
   var tracks = List<Track>()
   while tracks.size < track_count {
     name = reader.bytes(4)
-    body = reader.bytes(reader.be32())
-    if name == "MTrk".bytes { tracks.push(read_track(body)) }
+    size = reader.be32()
+    extent = Extent { start: reader.position(), size }
+    body = reader.bytes(size)
+    if name == "MTrk".bytes { tracks.push(read_track(body, extent)) }
   }
 
   (ticks_per_beat, tracks)
 }
 
-fn read_track(body: [u8]) -> Track {
-  var reader = cursor.new(body), track = Track {}, running_status = u8(0)
+fn read_track(body: [u8], extent: Extent) -> Track {
+  var reader = cursor.new(body), track = Track { extent }, running_status = u8(0)
   var unreleased = Map<(Channel, Pitch), List<TickNote>>()
   while not reader.is_at_end() {
     track.end = Size.of(track.end + read_number(edit reader)) else fail Unreadable.too_late
     now = track.end
     match read_event(edit reader, edit running_status) {
-      :on(channel, key) => {
+      :on(channel, key, velocity) => {
         // Some files strike a key twice and release it once, which mustn't leave it stuck.
         edit held = unreleased.get_or_insert((channel, key), [])
         if edit held.last() is some(earlier) { earlier.end = earlier.end else now }
-        held.push(TickNote { channel, key, start: now })
+        held.push(TickNote { channel, key, velocity, start: now })
       }
       :off(channel, key) => if unreleased.get_or_insert((channel, key), []).pop() is some(note) {
         track.notes.push(TickNote { ..note, end: now })
@@ -123,7 +145,7 @@ fn read_track(body: [u8]) -> Track {
 }
 
 // A channel's event may leave out its status byte if it's the same as the last one's.
-fn read_event(edit reader: Cursor, edit running_status: u8) -> Event {
+pub fn read_event(edit reader: Cursor, edit running_status: u8) -> Event {
   var status = running_status
   if (reader.rest.first() else fail Unreadable.truncated) >= 0x80 { status = reader.u8() }
   match status {
@@ -148,7 +170,7 @@ fn read_channel_event(edit reader: Cursor, kind: u8, channel: Channel) -> Event 
   if first >= 0x80 or second >= 0x80 { fail Unreadable.damaged }
 
   match kind {
-    0x9 if second > 0 => :on(channel, first)
+    0x9 if second > 0 => :on(channel, first, second)
     0x8 | 0x9 => :off(channel, first)
     else => :other
   }
@@ -165,7 +187,7 @@ fn read_meta_event(edit reader: Cursor) -> Event {
 }
 
 // Up to four bytes of seven bits each, highest first. All but the last have their top bit set.
-fn read_number(edit reader: Cursor) -> u32 {
+pub fn read_number(edit reader: Cursor) -> u32 {
   var number = u32(0)
   for _ in 0..4 {
     byte = reader.u8()

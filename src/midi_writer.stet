@@ -1,8 +1,10 @@
 // Writes Standard MIDI Files.
 
+import cursor
 import ./keys { Pitch }
-import ./midi { Channel }
+import ./midi { Channel, Song, Strike }
 import ./performance { Performance }
+import ./revision { Lift }
 
 // A track has more bytes than its header can count.
 pub data TooLarge {}
@@ -41,6 +43,92 @@ pub fn write(played: Performance) -> List<u8> {
   var file = concat(["MThd", score_header, "MTrk"])
   put_sized(edit file, body)
   file
+}
+
+// The song's own file, with the lifts put in. They have to be on its grid, in order of release.
+pub fn revise(song: Song, lifts: [Lift]) -> List<u8> {
+  var file = List<u8>(), copied = 0
+  for index, added in movements_by_track(song, lifts) {
+    extent = song.extents[index]
+    body = splice(song.file[extent.start..][..extent.size], added) catch _ {
+      panic("this track has been read before")
+    }
+
+    // The four bytes before a track's events are their size.
+    file.extend(song.file[copied..extent.start - 4])
+    put_sized(edit file, body)
+    copied = extent.start + extent.size
+  }
+
+  file.extend(song.file[copied..])
+  file
+}
+
+// What to add to each track, in order.
+fn movements_by_track(song: Song, lifts: [Lift]) -> List<List<Movement>> {
+  lifts_by_key = lifts.group_by(lift => lift.key)
+  var tracks = List.filled(song.extents.size, List<Movement>())
+
+  // A release is for the latest strike, so the note that's released last is pressed again first.
+  for strike in reverse song.strikes {
+    Strike { track, channel, velocity, note } = strike
+    on_key = lifts_by_key.get(note.key) else continue
+    for lift in on_key[on_key.partition_point(lift => lift.release <= note.start)..] {
+      if lift.release >= note.end { break }
+
+      tick = song.tempo_map.ticks_around(lift.release).last
+      release = Movement { tick, is_press: false, channel, key: note.key, velocity }
+      tracks[track - 1].push(release)
+      if lift.press < note.end {
+        again = song.tempo_map.ticks_around(lift.press).last
+        tracks[track - 1].push(Movement { ..release, tick: again, is_press: true })
+      }
+    }
+  }
+
+  // A key that comes back does so before the one that was held for it is let go.
+  for edit added in tracks {
+    added.sort_by(movement => (movement.tick, not movement.is_press))
+  }
+
+  tracks
+}
+
+// Puts each movement after the track's own events at its tick. Those keep their bytes, except for a
+// wait that's been split, and a status that can no longer be left out.
+fn splice(track: [u8], added: [Movement]) -> List<u8> {
+  var reader = cursor.new(track), body = List<u8>(), next = 0, tick: Size = 0
+  var status_read = u8(0), status_written = u8(0)
+  while not reader.is_at_end() {
+    wait_at = reader.position()
+    due = tick + midi.read_number(edit reader)
+    message_at = reader.position()
+    event = midi.read_event(edit reader, edit status_read)
+    message = track[message_at..reader.position()]
+
+    first = next
+    while added.get(next) is some(movement) and movement.tick < due {
+      put_movement(edit body, edit tick, movement)
+      status_written = movement.status()
+      next += 1
+    }
+
+    if next > first {
+      put_wait(edit body, edit tick, due)
+    } else {
+      body.extend(track[wait_at..message_at])
+    }
+
+    tick = due
+
+    if message[0] < 0x80 and status_written != status_read { body.push(status_read) }
+    if message[0] < 0xf0 { status_written = status_read }
+    body.extend(message)
+    if event is :end_of_track { break }
+  }
+
+  body.extend(reader.rest)
+  body
 }
 
 // `tick` is that of the last event that was written.

@@ -44,11 +44,15 @@ pub fn wav_file(rate: wav.Rate, samples: [i16]) -> List<u8> {
   file
 }
 
+pub fn from_hex(text: Str) -> List<u8> {
+  codec.from_hex(text.replace(" ", "")) else panic("that isn't hex")
+}
+
 // Each track is in hex. With 100 ticks in a beat, a tick is 5 ms until the tempo changes.
 pub fn midi_file(tracks: [Str], ticks_per_beat: u16 = 100) -> List<u8> {
   var file = concat(["MThd", [0, 0, 0, 6, 0, 1, 0, u8(tracks.size)], ticks_per_beat.be_bytes()])
   for track in tracks {
-    body = codec.from_hex(track.replace(" ", "")) else panic("that isn't hex")
+    body = from_hex(track)
     file += concat(["MTrk", u32(body.size).be_bytes(), body])
   }
 
