@@ -2,11 +2,16 @@
 
 must not panic
 
+import ./keys { Pitch }
 import ./performance { Millis, max_millis }
 import ./tempo { TempoMap }
 
-// A MIDI file has only the milliseconds of its ticks. A score has no tempo map, and has them all.
-pub data Grid { tempo_map: TempoMap? = none }
+pub data Grid {
+  // A MIDI file has only the milliseconds of its ticks. A score has no tempo map, and has them all.
+  tempo_map: TempoMap? = none,
+  // The times at which a key mustn't already be lifted, in order.
+  barriers: List<(Pitch, Millis)> = [],
+}
 
 // A time that's outside any performance is left as it is.
 pub fn Grid.at_or_before(self, time: Int) -> Int {
@@ -19,4 +24,10 @@ pub fn Grid.at_or_after(self, time: Int) -> Int {
   tempo_map = @tempo_map else return time
   if not (0 < time <= max_millis) { return time }
   tempo_map.ticks_around(time - 1).next_time else max_millis + 1
+}
+
+// A lift that starts at `time` has to end before this.
+pub fn Grid.next_barrier(self, key: Pitch, time: Int) -> Millis? {
+  passed = @barriers.partition_point(((on, at)) => on < key or (on == key and at <= time))
+  if @barriers.get(passed) is some((on, at)) and on == key { at } else { none }
 }

@@ -35,7 +35,14 @@ pub NoSuchPart is Shown {
 pub type Channel = Int where 1 <= it <= 16
 
 // `end` is none if nothing has ended the note yet.
-data TickNote { channel: Channel, key: Pitch, velocity: u8, start: Size, end: Size? = none }
+data TickNote {
+  channel: Channel,
+  key: Pitch,
+  velocity: u8,
+  start: Size,
+  end: Size? = none,
+  covers_unreleased: Bool = false,  // An earlier strike of its key and channel is never released.
+}
 
 // Where a track's events are in the file.
 pub data Extent { start: Size, size: Size }
@@ -60,9 +67,10 @@ pub type Song {
   pub readonly chosen: Choice,
   pub readonly strikes: List<Strike>,  // Each track's are in order of release.
   pub readonly played: Performance,
+  barriers: List<(Pitch, Millis)>,
 }
 
-pub fn Song.grid(self) -> Grid { Grid { tempo_map: @tempo_map } }
+pub fn Song.grid(self) -> Grid { Grid { tempo_map: @tempo_map, barriers: @barriers } }
 
 pub fn is_midi(file: [u8]) -> Bool { file.starts_with("MThd") }
 
@@ -74,7 +82,7 @@ pub fn parse(file: [u8], chosen: Choice = Choice {}) -> Song fails Unreadable | 
 
   tempo_map = TempoMap.of(ticks_per_beat, tracks.flat_map(track => track.tempos))
     else fail Unreadable.too_late
-  var strikes = List<Strike>()
+  var strikes = List<Strike>(), barriers = List<(Pitch, Millis)>()
   for index, track in tracks {
     for note in track.notes {
       if not chosen.includes(index + 1, note.channel) { continue }
@@ -90,12 +98,18 @@ pub fn parse(file: [u8], chosen: Choice = Choice {}) -> Song fails Unreadable | 
         velocity: note.velocity,
         note: Note { key: note.key, start, end },
       })
+
+      // If a lift had already released this note, its own release would go to that earlier strike,
+      // which would then be held until here.
+      if note.covers_unreleased { barriers.push((note.key, end)) }
     }
   }
 
   if strikes.is_empty() and not chosen.is_everything() { fail NoSuchPart.no_notes }
+  barriers.sort()
   played = Performance(strikes.map(strike => strike.note))
-  Song { file, extents: tracks.map(track => track.extent), tempo_map, chosen, strikes, played }
+  extents = tracks.map(track => track.extent)
+  Song { file, extents, tempo_map, chosen, strikes, played, barriers }
 }
 
 fn read_chunks(file: [u8]) -> (TicksPerBeat, List<Track>) {
@@ -138,6 +152,11 @@ fn read_track(body: [u8], extent: Extent) -> Track {
       :end_of_track => break
       :other => {}
     }
+  }
+
+  for edit note in track.notes {
+    oldest = unreleased.get((note.channel, note.key))?.first() else continue
+    note.covers_unreleased = note.end is some(end) and oldest.start < end
   }
 
   for _, held in unreleased { track.notes.extend(held) }

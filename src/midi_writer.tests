@@ -1,6 +1,9 @@
+import codec
+import random
 import ./choice { Channels, Choice, Tracks }
 import ./performance { max_millis }
-import ./sketches { Stroke, from_hex, midi_file, note, performance_of }
+import ./planner
+import ./sketches { Stroke, from_hex, midi_file, note, performance_of, uniform }
 
 test "a score becomes one track, with releases before presses" {
   file = write(Performance([note(64, 0, 200), note(60, 200, 201), note(64, 200, 20_000)]))
@@ -61,4 +64,133 @@ test "bytes that mean nothing here are kept" {
   expect revise(song, [c4_lift]) == from_hex(
     "{opening} 00000016  808000 903c01  0a 803c01  0a 903c01  14 ff2f00 00 903e40  1234"
   )
+}
+
+test "a release that's left in the file doesn't bring back a strike that was never released" {
+  // Track 1 strikes C4 twice and releases it once, at 90 ms, while track 2 goes on holding it.
+  song = midi.parse(midi_file(["00 903c01  00 3c02  12 3c00", "00 903c03  00 4004  1e ff2f00"]))
+  suggested = planner.stagger(song.played, uniform(100, spring: 1), 10, song.grid())
+  expect suggested.lifts.any(lift => lift.key == 60)
+  expect midi.parse(revise(song, suggested.lifts)).played.notes == suggested.performance().notes
+}
+
+// Generated songs are kept as events, which have their status and no wait.
+data Event { tick: Int, message: List<u8> }
+
+// Few keys and channels, so that notes double each other, and strikes and releases don't pair up.
+fn random_message(edit rng: random.Rng) -> List<u8> {
+  channel = [u8(0), 0, 0, 1, 9][rng.below(5)]
+  key = u8(60 + rng.below(3))
+  match rng.below(12) {
+    0..=4 => [0x90 + channel, key, u8(1 + rng.below(127))]
+    5 | 6 => [0x90 + channel, key, 0]
+    7 | 8 => [0x80 + channel, key, 64]
+    9 => [0xb0 + channel, 64, 127]
+    10 => from_hex(["c005", "f0027ef7", "ff030141"][rng.below(3)])
+    // A tick is from nothing to 3 ms long.
+    else =>
+      concat([[0xff, 0x51, 3], u32([0, 30, 100, 130, 300][rng.below(5)] * 1000).be_bytes()[1..]])
+  }
+}
+
+fn random_track(edit rng: random.Rng) -> List<Event> {
+  var events: List<Event> = [Event { tick: 0, message: from_hex("ff5103 0186a0") }]
+  var tick = 0
+  for _ in 0..rng.below(20) {
+    events.push(Event { tick, message: random_message(edit rng) })
+    tick += rng.below([1, 4, 30][rng.below(3)])
+  }
+
+  events + [Event { tick, message: [0xff, 0x2f, 0] }]
+}
+
+// Leaves out every status that it can.
+fn encode(events: [Event]) -> Text {
+  var track = List<u8>(), tick = 0, status = u8(0)
+  for event in events {
+    track.push(u8(event.tick - tick))
+    track.extend(event.message[if event.message[0] == status { 1 } else { 0 }..])
+    if event.message[0] < 0xf0 { status = event.message[0] }
+    tick = event.tick
+  }
+
+  codec.hex(track)
+}
+
+// This shares nothing with the real reader, and knows only the short waits that `encode` writes.
+fn decode(track: [u8]) -> List<Event> {
+  var events = List<Event>(), at = 0, tick = 0, status = u8(0)
+  while at < track.size {
+    tick += track[at]
+    opening = if track[at + 1] < 0x80 { status } else { track[at + 1] }
+    at += if track[at + 1] < 0x80 { 1 } else { 2 }
+    if opening < 0xf0 { status = opening }
+    size = match opening {
+      0xff => 2 + Int(track[at + 1])
+      0xf0 => 1 + Int(track[at])
+      0xc0 => 1
+      else => 2
+    }
+
+    events.push(Event { tick, message: concat([[opening], track[at..at + size]]) })
+    at += size
+  }
+
+  events
+}
+
+// Expects all that was written to be there, at its tick and in its order. Returns the rest.
+fn added_to(written: [Event], saved: [Event]) -> List<Event> {
+  var added = List<Event>(), found = 0
+  for event in saved {
+    if written.get(found) == event { found += 1 } else { added.push(event) }
+  }
+
+  expect found == written.size
+  added
+}
+
+fn check_random_song(edit rng: random.Rng) {
+  tracks = List.filled_by(3, _ => random_track(edit rng))
+  chosen = Choice {
+    tracks: if rng.below(2) == 0 { Tracks { numbers: [1, 3] } } else { none },
+    channels: if rng.below(2) == 0 { Channels { numbers: [1] } } else { none },
+  }
+
+  hex = tracks.map(events => encode(events))
+  file = midi_file([hex[0], hex[1], hex[2]])
+  song = midi.parse(file, chosen) catch midi.NoSuchPart(_) { return }
+  machine = uniform(4 + rng.below(20), drag: 100, spring: 1 + rng.below(4))
+  suggested = planner.stagger(song.played, machine, 1 + rng.below(3), song.grid())
+  saved = revise(song, suggested.lifts)
+  expect midi.parse(saved, chosen).played.notes == suggested.performance().notes
+  expect saved == file or not suggested.lifts.is_empty()
+
+  var reader = cursor.new(saved)
+  expect reader.bytes(14) == file[..14]
+  for index, written in tracks {
+    expect reader.bytes(4) == "MTrk".bytes
+    for event in added_to(written, decode(reader.bytes(reader.be32()))) {
+      [status, key, velocity] = event.message else panic("only notes are added")
+      channel = status % 16 + 1
+      expect status / 16 is 8 | 9 and channel != 10
+      expect (chosen.tracks is none or index != 1) and (chosen.channels is none or channel == 1)
+      expect written.any(
+        was => was.message == [status | 0x10, key, velocity] and was.tick < event.tick
+      )
+      expect suggested.lifts.any(lift => {
+        time = if status / 16 == 9 { lift.press } else { lift.release }
+        lift.key == key and song.tempo_map.millis(event.tick) == time
+      })
+    }
+  }
+
+  expect reader.is_at_end()
+}
+
+test "a saved song reads back as described, keeps its events, and gains only the lifts" (
+  seed: u64,
+) {
+  var rng = random.new(seed)
+  for _ in 0..10 { check_random_song(edit rng) }
 }

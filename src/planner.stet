@@ -10,7 +10,7 @@
 // Keys move only on the grid, so a deadline is rounded down to it, and a wait is rounded up.
 
 import ./grid { Grid }
-import ./keys { key_count }
+import ./keys { Pitch, key_count }
 import ./lookahead { Company }
 import ./mechanism { tape_per_milli }
 import ./performance { Millis, Performance, max_millis }
@@ -77,7 +77,7 @@ type Planner {
 data Lifted { rest: Size, anchor: Size }
 
 // A note that needs to be lifted. `turn` is how long the next lift should wait for it.
-data Need { note: Size, earliest: Millis, latest: Deadline, turn: Pace }
+data Need { note: Size, key: Pitch, earliest: Millis, latest: Deadline, turn: Pace }
 
 // A deadline may have passed before the performance began.
 type Deadline = Int where -max_millis <= it <= max_millis
@@ -208,6 +208,8 @@ fn Planner.lift_if_due(edit self) -> Int {
     } else if @try_lift(needs[at]) {
       @make_room_for(needs[at + 1..])
       return @next_release
+    } else if @grid.next_barrier(needs[at].key, now) is some(barrier) {
+      look_again = min(look_again, barrier)
     }
   }
 
@@ -223,14 +225,22 @@ fn Planner.turn_times(self, needs: [Need]) -> List<Int> {
 
   var times = List.filled(needs.size, 0), next_turn = Int.max_value()
   for at, need in reverse needs {
-    // A turn ends with a press, and then a pause for the player.
-    back_by = @grid.at_or_before(next_turn - @pace)
-    next_turn = min(need.latest, @grid.at_or_before(back_by - (need.turn - @pace)))
+    next_turn = @turn_before(need, next_turn)
     soonest = max(max(need.earliest, @next_release), min(@turn_ends, need.latest))
     times[at] = max(next_turn, soonest)
   }
 
   times
+}
+
+// The last time to start a turn that has to be over by `end`.
+fn Planner.turn_before(self, need: Need, end: Int) -> Int {
+  // A turn is a gap, and then a pause for the player.
+  gap = need.turn - @pace
+  start = min(need.latest, @grid.at_or_before(@grid.at_or_before(end - @pace) - gap))
+
+  barrier = @grid.next_barrier(need.key, start) else return start
+  min(start, @grid.at_or_before(@grid.at_or_before(barrier - 1) - max(gap, @pace)))
 }
 
 // If the keys that are waiting haven't time for whole turns, shortens this one to an equal share.
@@ -271,7 +281,7 @@ fn Planner.need(self, index: Size) -> Need? {
   // Lifts overlap only if there are too many keys to take whole turns within one strip's length.
   whole_turn = @gap(index, (used + latest - now).ceil_div(@transport.spring)) + @pace
   share = strip.length / tape_per_milli / @down.size
-  Need { note: index, earliest, latest, turn: max(min(whole_turn, share), @pace) }
+  Need { note: index, key: note.key, earliest, latest, turn: max(min(whole_turn, share), @pace) }
 }
 
 // How many milliseconds of tape the note lacks.
@@ -287,8 +297,8 @@ fn Planner.gap(self, index: Size, until_home: Int) -> Int {
   max(min(until_enough, until_home), @pace)
 }
 
-// Returns false if the key is another's anchor, or it has none that can sound through the shortest
-// lift.
+// Returns false if the key is another's anchor, it has none that can sound through the shortest
+// lift, or a barrier is in the way.
 fn Planner.try_lift(edit self, need: Need) -> Bool {
   proved require @down.has(need.note) and @revision.notes[need.note].start < @transport.now
   proved require @is_settled()
@@ -307,7 +317,8 @@ fn Planner.try_lift(edit self, need: Need) -> Bool {
 
   position = @transport.voices[note.key].strip.position
   gap = @gap(need.note, position.ceil_div(tape_per_milli * @transport.spring))
-  last_press = @grid.at_or_before(min(@sounds_until(anchor) - 1, note.end - @pace))
+  too_late = min(@sounds_until(anchor), @grid.next_barrier(note.key, now) else note.end)
+  last_press = @grid.at_or_before(min(too_late - 1, note.end - @pace))
   press = min(@grid.at_or_after(now + gap), last_press)
   if press < now + @pace { return false }
 

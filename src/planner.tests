@@ -117,6 +117,16 @@ test "a release is left out if no two ticks fit inside the note" {
   expect stagger(Performance(chord(2, 0, 12_000)), uniform(8000), 50, grid).lifts == []
 }
 
+test "a chord is saved wherever a barrier falls, and no lift crosses it" {
+  played = Performance(chord(each(2, 3), 0, each(8400, 12_000)))
+  key = each(0, 1)
+  for barrier in 7000..8400 by 10 {
+    suggested = stagger(played, uniform(8000), 50, Grid { barriers: [(key, barrier)] })
+    expect not suggested.lifts.any(lift => lift.key == key and lift.release < barrier <= lift.press)
+    expect playback.find_cuts(suggested.performance(), uniform(8000)) == []
+  }
+}
+
 type QuickPace = Int where 1 <= it <= 4
 type TickMicros = Int where 300 <= it <= 9000
 
