@@ -24,6 +24,13 @@ pub fn Piece.played(self) -> read Performance {
   }
 }
 
+pub fn Piece.chosen(self) -> Choice {
+  match self {
+    :text(_) => Choice {}
+    :song(song) => song.chosen
+  }
+}
+
 pub fn Piece.grid(self) -> Grid {
   match self {
     :text(_) => Grid {}

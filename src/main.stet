@@ -105,6 +105,17 @@ fn stagger(session: Session, settings: Stagger) {
     }
   }
 
+  // What's saved is that score, or MIDI that reads back as the performance that's replayed.
+  claim before save_bytes(_, contents) {
+    (any score.write(_) returned text { contents == text.bytes })
+      or any revision.Revision.performance(suggested) returned revised {
+        midi_writer.reads_back(contents, session.piece.chosen(), revised)
+          and revision.keeps_rules(session.piece.played().notes, revised.notes, suggested.lifts)
+      }
+  }
+
+  claim never uses save except [save_bytes]
+
   claim before report.list_lifts(lifts) {
     any playback.find_cuts(replayed, _) returned _ {
       revision.keeps_rules(session.piece.played().notes, replayed.notes, lifts)
@@ -135,7 +146,7 @@ fn stagger(session: Session, settings: Stagger) {
       score.write(revised).into_bytes()
     }
 
-    save(out.path(), add => add(contents))
+    save_bytes(out.path(), contents)
   }
 
   still_cut = playback.find_cuts(revised, session.machine)
@@ -144,15 +155,25 @@ fn stagger(session: Session, settings: Stagger) {
 }
 
 fn as_midi(piece: Piece, lifts: [Lift], revised: Performance) -> List<u8> {
-  match piece {
+  claim if succeeds { midi_writer.reads_back(result, piece.chosen(), revised) }
+
+  file = match piece {
     :text(_) => midi_writer.write(revised)
     :song(song) => midi_writer.revise(song, lifts)
   }
+
+  if not midi_writer.reads_back(file, piece.chosen(), revised) {
+    panic("the MIDI file wouldn't play as suggested")
+  }
+
+  file
 }
 
 fn is_named_as_midi(name: Str) -> Bool {
   [".mid", ".midi"].any(ending => name.lower_ascii().ends_with(ending))
 }
+
+fn save_bytes(out: Path, contents: [u8]) { save(out, add => add(contents)) }
 
 // If a signal such as Ctrl-C arrives, the unfinished file is removed before the program ends.
 fn save(out: Path, fill: fn(fn([u8]) fails io.Error) fails io.Error) {

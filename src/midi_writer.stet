@@ -1,6 +1,7 @@
 // Writes Standard MIDI Files.
 
 import cursor
+import ./choice { Choice }
 import ./keys { Pitch }
 import ./midi { Channel, Song, Strike }
 import ./performance { Performance }
@@ -129,6 +130,12 @@ fn splice(track: [u8], added: [Movement]) -> List<u8> {
 
   body.extend(reader.rest)
   body
+}
+
+// Whether the chosen part of the file has exactly these notes.
+pub fn reads_back(file: [u8], chosen: Choice, wanted: Performance) -> Bool {
+  song = midi.parse(file, chosen) catch _ { return false }
+  song.played.notes == wanted.notes
 }
 
 // `tick` is that of the last event that was written.

@@ -22,6 +22,15 @@ test "waits of every size read back" {
   expect midi.parse(write(Performance([note(0, 0, end)]))).played.notes == [note(0, 0, end)]
 }
 
+test "the check before saving refuses other notes, another part and a damaged file" {
+  played = Performance([note(60, 0, 10)])
+  file = write(played)
+  expect reads_back(file, Choice {}, played)
+  expect not reads_back(file, Choice {}, Performance([note(60, 0, 11)]))
+  expect not reads_back(file, Choice { channels: Channels { numbers: [2] } }, played)
+  expect not reads_back(file[..file.size - 1], Choice {}, played)
+}
+
 // Lifts C4. With `midi_file`'s ticks, that's from tick 10 to tick 20.
 const c4_lift = Lift { key: 60, release: 50, press: 100, anchor: 64 }
 
