@@ -13,14 +13,26 @@ pub data Grid {
   barriers: List<(Pitch, Millis)> = [],
 }
 
+pub spec fn Grid.has(self, time: Int) -> Bool {
+  if @tempo_map is some(ticks) {
+    any tick: Int { tick >= 0 and ticks.millis(tick) == time }
+  }
+}
+
 // A time that's outside any performance is left as it is.
 pub fn Grid.at_or_before(self, time: Int) -> Int {
+  claim min(time, 0) <= result <= time
+  claim if 0 <= time <= max_millis { @has(result) }
+
   tempo_map = @tempo_map else return time
   tempo_map.ticks_around(Millis.of(time) else return time).last_time
 }
 
 // If time has stopped for good, which a tempo of 0 does, the answer is after any performance.
 pub fn Grid.at_or_after(self, time: Int) -> Int {
+  claim result >= time
+  claim if 0 < time and result <= max_millis { @has(result) }
+
   tempo_map = @tempo_map else return time
   if not (0 < time <= max_millis) { return time }
   tempo_map.ticks_around(time - 1).next_time else max_millis + 1

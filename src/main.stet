@@ -117,6 +117,12 @@ fn stagger(session: Session, settings: Stagger) {
   claim never uses save except [save_bytes]
 
   claim before report.list_lifts(lifts) {
+    any Piece.grid(_) returned grid {
+      every lift in lifts { grid.has(lift.release) and grid.has(lift.press) }
+    }
+  }
+
+  claim before report.list_lifts(lifts) {
     any playback.find_cuts(replayed, _) returned _ {
       revision.keeps_rules(session.piece.played().notes, replayed.notes, lifts)
     }

@@ -73,6 +73,8 @@ type Planner {
     }
   }
 
+  claim every lift in @revision.lifts { @grid.has(lift.release) and @grid.has(lift.press) }
+
 // A key that's up: the note that it will come back with, and the one that sounds until then.
 data Lifted { rest: Size, anchor: Size }
 
@@ -90,6 +92,7 @@ pub fn stagger(
 ) -> Revision {
   // So all that's claimed of a Revision holds between the suggestions and this performance.
   claim result.original == played.notes
+  claim every lift in result.lifts { grid.has(lift.release) and grid.has(lift.press) }
   claim terminates
   claim never panics
 
@@ -301,7 +304,7 @@ fn Planner.gap(self, index: Size, until_home: Int) -> Int {
 // lift, or a barrier is in the way.
 fn Planner.try_lift(edit self, need: Need) -> Bool {
   proved require @down.has(need.note) and @revision.notes[need.note].start < @transport.now
-  proved require @is_settled()
+  proved require @is_settled(), @grid.has(@transport.now)
   claim @is_settled() and @transport.now == old @transport.now
   claim every index in @down { (old @down).has(index) }
   claim if result { @next_release > @transport.now } else { identical(self, old self) }
@@ -311,21 +314,33 @@ fn Planner.try_lift(edit self, need: Need) -> Bool {
   if @lifted.any(lifted => lifted.anchor == need.note) { return false }
 
   now = @transport.now
-  note = @revision.notes[need.note]
   others = @down.filter(index => @can_anchor(index, need.note))
   anchor = @best_anchor(others, need.note) else return false
-
-  position = @transport.voices[note.key].strip.position
-  gap = @gap(need.note, position.ceil_div(tape_per_milli * @transport.spring))
-  too_late = min(@sounds_until(anchor), @grid.next_barrier(note.key, now) else note.end)
-  last_press = @grid.at_or_before(min(too_late - 1, note.end - @pace))
-  press = min(@grid.at_or_after(now + gap), last_press)
-  if press < now + @pace { return false }
+  press = @press_time(need.note, anchor) else return false
 
   @lift(need.note, anchor, press)
   @next_release = now + @pace
   @turn_ends = min(now + need.turn, press + @pace)
   true
+}
+
+// When to press a key again if it's lifted now, or none if there's no room for the shortest lift.
+fn Planner.press_time(self, lifting: Size, anchor: Size) -> Millis? {
+  proved require @down.has(lifting), @down.has(anchor)
+  claim never panics
+  claim if result is some(press) {
+    @transport.now + @pace <= press < min(@revision.notes[lifting].end, @revision.notes[anchor].end)
+      and @grid.has(press)
+  }
+
+  now = @transport.now
+  note = @revision.notes[lifting]
+  position = @transport.voices[note.key].strip.position
+  gap = @gap(lifting, position.ceil_div(tape_per_milli * @transport.spring))
+  too_late = min(@sounds_until(anchor), @grid.next_barrier(note.key, now) else note.end)
+  last_press = @grid.at_or_before(min(too_late - 1, note.end - @pace))
+  press = min(@grid.at_or_after(now + gap), last_press)
+  if press < now + @pace { none } else { press }
 }
 
 // Releases a note's key now, until `press`.
@@ -334,6 +349,7 @@ fn Planner.lift(edit self, lifting: Size, anchor: Size, press: Millis) {
   proved require every lifted in @lifted { lifted.anchor != lifting }
   proved require @revision.notes[lifting].start < @transport.now < press
   proved require press < @revision.notes[lifting].end, press < @revision.notes[anchor].end
+  proved require @grid.has(@transport.now), @grid.has(press)
   claim @is_settled() and @transport.now == old @transport.now
   claim every index in @down { (old @down).has(index) }
   claim @revision.original == old @revision.original
