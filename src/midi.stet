@@ -69,12 +69,15 @@ pub type Song {
   pub readonly played: Performance,
   barriers: List<(Pitch, Millis)>,
 }
+  claim every strike in @strikes { @chosen.includes(strike.track, strike.channel) }
 
 pub fn Song.grid(self) -> Grid { Grid { tempo_map: @tempo_map, barriers: @barriers } }
 
 pub fn is_midi(file: [u8]) -> Bool { file.starts_with("MThd") }
 
 pub fn parse(file: [u8], chosen: Choice = Choice {}) -> Song fails Unreadable | NoSuchPart {
+  claim if succeeds { result.file == file and result.chosen == chosen }
+
   (ticks_per_beat, tracks) = read_chunks(file) catch cursor.Error(_) { fail Unreadable.truncated }
   if chosen.tracks?.numbers.max() is some(last) and last > tracks.size {
     fail NoSuchPart.no_track(last)

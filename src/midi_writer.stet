@@ -67,6 +67,11 @@ pub fn revise(song: Song, lifts: [Lift]) -> List<u8> {
 
 // What to add to each track, in order.
 fn movements_by_track(song: Song, lifts: [Lift]) -> List<List<Movement>> {
+  // Nothing is added outside the chosen part.
+  claim every index, added in result {
+    every movement in added { song.chosen.includes(index + 1, movement.channel) }
+  }
+
   lifts_by_key = lifts.group_by(lift => lift.key)
   var tracks = List.filled(song.extents.size, List<Movement>())
 
