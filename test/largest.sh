@@ -10,3 +10,23 @@ test "$(tail -n 1 report)" = 'No notes cut short.'
 bytes=$("$PROGRAM" render staggered.txt tones --volume 10 -o /dev/stdout 2> summary | wc -c)
 test "$bytes" -eq $((44 + 43200 * 48000 * 2))
 test "$(cat summary)" = 'No notes cut short.'
+
+# Saved as MIDI, it has the same notes.
+"$PROGRAM" stagger chord.txt tones -o staggered.mid > midi-report
+cmp midi-report report
+"$PROGRAM" stagger staggered.mid tones -o again.txt > /dev/null
+cmp again.txt staggered.txt
+
+# A song that holds the chord in three tracks, and never releases it.
+python3 - << 'END'
+keys = [48, 52, 55, 59, 60, 62, 64, 67, 69, 72]
+track = bytes.fromhex("00 ff5103 0f4240") + b"".join(bytes([0, 0x90, key, 64]) for key in keys)
+track += bytes.fromhex("81fd9000 ff2f00")  # 43,200 beats of 96 ticks.
+chunk = b"MTrk" + len(track).to_bytes(4, "big") + track
+open("song.mid", "wb").write(b"MThd" + bytes.fromhex("00000006 0001 0003 0060") + 3 * chunk)
+END
+
+"$PROGRAM" stagger song.mid tones --track 1,3 -o song2.mid > report
+test "$(tail -n 1 report)" = 'No notes cut short.'
+test "$("$PROGRAM" cuts song2.mid tones --track 1,3)" = 'No notes cut short.'
+test "$("$PROGRAM" cuts song2.mid tones --track 2 | head -n 1)" = '10 notes cut short:'

@@ -7,7 +7,7 @@ python3 "$examples/make_tones.py" tones
 ln -s /dev/stdout stdout-link
 mkfifo named-pipe
 
-play() { "$PROGRAM" "$command" "$examples/hymn.txt" tones -o "$1"; }
+play() { "$PROGRAM" $command "$examples/hymn.txt" tones -o "$1"; }
 
 # Each of these leaves the output in the file `got`, and prints the report.
 to_redirected_stdout() { play /dev/stdout > got; }
@@ -24,7 +24,7 @@ to_named_pipe() {
 }
 
 failed=0
-for command in render stagger; do
+for command in render stagger 'stagger --midi'; do
   play wanted > wanted-report 2>&1
   for way in to_redirected_stdout to_piped_stdout to_stdout_by_number to_link_to_stdout \
     to_stdout_by_its_file to_open_file to_open_pipe to_named_pipe; do
