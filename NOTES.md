@@ -2,7 +2,7 @@
 
 ## Open questions
 - **What if a release would bring back a strike that I never released?** It's moved or left out. If a doubling note ends while its key is lifted, my own note-off stays in the file, where it would be taken for the release of an earlier, unreleased strike of that key in the same track and channel. So no suggestion has the key up as such a note ends, and any cut is listed. The alternative is to add or move an event, which the rules below forbid.
-- **When are ticks too coarse for a release?** Only when no two of them fit inside both the note and the key to keep holding. Otherwise the key is up for at least a tick, however long that is, and even if it loses more sound than the cut would have.
+- **When are ticks too coarse for a release?** When no two of them, at least `--pace` apart, fit inside the note while another key sounds. Otherwise the key is up for at least a tick, however long that is, and even if it loses more sound than the cut would have.
 
 ## Rules that must always hold
 1. No strip is read beyond either end.

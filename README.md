@@ -33,15 +33,18 @@ that were cut short, and suggests staggered releases that let long chords go on.
 
 `stagger` ends with the notes that would still be cut if you followed it. `render` writes 48 kHz,
 16-bit mono, and takes about half a second for an hour of ten-note chords on four cores. The exit
-code is 1 if a file can't be used, and 2 for a wrong command line.
+code is 1 if a file can't be used or lacks the chosen part, and 2 for a wrong command line.
 
 | Option | Default | Meaning |
 |-|-|-|
 | `--strip SECONDS` | 8 | The most tape that a key has. A shorter tone makes a shorter strip. |
 | `--spring TIMES` | 16 | How many times faster a strip rewinds than it plays. |
 | `--drag PERCENT` | 0.2 | With n strips engaged, the shaft's speed is 1 / (1 + drag × (n − 1)). |
+| `--track NUMBERS` | all | The tracks of a MIDI file to play, as in `2,3`. They count from 1. |
+| `--channel NUMBERS` | all | The channels to play, from 1 to 16. Channel 10, the drums, is never played. |
 | `--volume PERCENT` | 25 | For `render`: how loud each strip is. If the sound clips, it says what would fit. |
 | `--pace SECONDS` | 0.05 | For `stagger`: the least time that it has a key up or down, and between two releases. |
+| `--midi` | | For `stagger`: save MIDI whatever the output's name is, as for a pipe. |
 
 ## What you supply
 
@@ -54,6 +57,18 @@ score has a start and a length in seconds, and then its keys. Middle C is C4.
 **The tones** are a folder of WAV files that are named for their keys, such as `C4.wav` and
 `Bb2.wav`. One is enough: a key without its own gets the nearest, played faster or slower. Samples
 can be 16, 24 or 32-bit integers, or 32-bit floats.
+
+## Back to your sequencer
+
+    tmp/tapestrip stagger song.mid tmp/tones --track 2,3 -o song2.mid
+
+Only the chosen notes are played, and with both `--track` and `--channel` a note has to match both.
+`stagger` saves MIDI if the output's name ends in .mid or .midi, and otherwise a score of that part.
+
+From a MIDI performance you get your own file, with a note-off and a note-on added for each
+suggestion, in every chosen track and channel that holds the key. Suggestions fall on the file's
+ticks, so very coarse ticks can leave a note cut. From a score you get a format 0 file in which a
+tick is a millisecond.
 
 ## How far it's checked
 
@@ -75,12 +90,22 @@ Proved, for every input:
   holding is another key, and it's down from before the release until the press. These rules on
   suggestions hold of the notes that are handed over to be saved, and of those that are replayed to
   find what's still cut.
+- **A MIDI performance's suggestions are on its ticks.** Each listed time is the millisecond that
+  the file's tempo map gives for some tick.
+- **The events to add to your song are all in the chosen tracks and channels.** Putting them among
+  the file's bytes is only tested.
 - The notes that were read are put in order with no overlap on a key, and the same keys are down.
 - Decoding a WAV file, a MIDI file or a score can't crash, and nor can finding cuts, planning
   releases or mixing a stretch of sound, unless memory runs out. The planner always finishes.
 - No file is written until the standard library has said that it isn't the performance, and either
   is a pipe or isn't in the folder of tones. That doesn't cover another program that moves files in
   the meantime.
+
+Checked on every save: **a MIDI file reads back, with the same options, as exactly the notes that
+`stagger` described.** So it has the same cuts, and its chosen part keeps the rules above on pitches
+and chords. It's proved that `stagger` saves no MIDI without this check. If it ever failed, the
+program would stop and write nothing. That it passes is tested on random songs, with doubled notes
+and keys that are struck twice or never released.
 
 Checked as it runs, and tested at the extremes: that a tone's rate and size fit the fixed point, and
 that the sound fits a WAV file.
@@ -92,7 +117,9 @@ Only tested:
 - That the planner saves long chords and keeps to `--pace`, and that the key to keep holding still
   has tape. A planner that suggested nothing would pass the proofs. This one is greedy, so it may
   miss a way to save a note.
-- Reading files and options correctly, the order of the lists, and turning them and the revised
-  score into text.
+- That saving your song keeps every event at its tick and in its order, adds only the suggestions
+  with their notes' velocities, and is an exact copy if there are none.
+- Reading files and options correctly, which includes finding the chosen notes and the tempos, the
+  order of the lists, and turning them and the revised score into text.
 - That the checks of the output's path see through links, that a pipe gets just what a file would,
   and that Ctrl-C leaves no unfinished file.

@@ -73,6 +73,7 @@ type Planner {
     }
   }
 
+  // Keys move only on the grid.
   claim every lift in @revision.lifts { @grid.has(lift.release) and @grid.has(lift.press) }
 
 // A key that's up: the note that it will come back with, and the one that sounds until then.
