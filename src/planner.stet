@@ -229,6 +229,8 @@ fn Planner.turn_times(self, needs: [Need]) -> List<Int> {
 
   var times = List.filled(needs.size, 0), next_turn = Int.max_value()
   for at, need in reverse needs {
+    invariant next_turn >= -2 * max_millis * (needs.size - at)
+
     next_turn = @turn_before(need, next_turn)
     soonest = max(max(need.earliest, @next_release), min(@turn_ends, need.latest))
     times[at] = max(next_turn, soonest)
@@ -239,6 +241,10 @@ fn Planner.turn_times(self, needs: [Need]) -> List<Int> {
 
 // The last time to start a turn that has to be over by `end`.
 fn Planner.turn_before(self, need: Need, end: Int) -> Int {
+  proved require end >= -2 * max_millis * key_count
+  claim result >= min(end, 0) - 2 * max_millis
+  claim never panics
+
   // A turn is a gap, and then a pause for the player.
   gap = need.turn - @pace
   start = min(need.latest, @grid.at_or_before(@grid.at_or_before(end - @pace) - gap))
