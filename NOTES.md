@@ -1,20 +1,22 @@
 # Notes
 
 ## Open questions
-- **What if a release would bring back a strike that I never released?** It's moved or left out. If a doubling note ends while its key is lifted, my own note-off stays in the file, where it would be taken for the release of an earlier, unreleased strike of that key in the same track and channel. So no suggestion has the key up as such a note ends, and any cut is listed. The alternative is to add or move an event, which the rules below forbid.
-- **When are ticks too coarse for a release?** When no two of them, at least `--pace` apart, fit inside the note while another key sounds. Otherwise the key is up for at least a tick, however long that is, and even if it loses more sound than the cut would have.
+- **Should a chord that I pedal be staggered in my saved MIDI file?** Only where its pedal is up. My pedals are copied, so they'd catch an added release, and the file wouldn't play as described, which rule 8 forbids. So when `stagger --pedal` saves my MIDI file as MIDI, it suggests no release that the pedal would catch, and lists the cuts that remain. A chord that's pedalled throughout stays cut. With no output, or a score as the output, it plans freely, so its suggestions can differ. The alternative is to take my pedals out and lengthen the notes, which rule 9 forbids.
+- **Is a bad `pedal` line refused without `--pedal`?** Yes. It's ignored only once its start and length have been checked.
 
 ## Rules that must always hold
 1. No strip is read beyond either end.
 2. A key that's pressed while its strip rewinds starts from wherever the tape has reached.
 3. More strips never make the shaft faster, and never stop it. One strip plays in tune.
 4. Every note that runs out of tape is listed, and no other note is.
-5. Suggestions keep every pitch: each of my notes still starts and ends when I wrote it, and no key is down where I didn't have it down.
+5. Suggestions keep every pitch: each of my notes still starts and ends when I wrote it, and no key is down where I didn't have it down. With `--pedal`, a note ends when the pedal lets it go.
 6. Suggestions never release all the notes of a held chord together.
 7. My performance and my tones are never overwritten.
 8. Read back with the same options, a saved MIDI file is exactly the performance that `stagger` described, with the same notes and the same cuts, even where I strike a key twice or never release it.
 9. Saving my MIDI file removes, moves and alters nothing that I wrote, and adds nothing outside the chosen part.
 10. In the saved file, the chosen part alone keeps every pitch, and never has all of a held chord released together.
+11. The pedal only holds keys longer. It never drops, moves or shortens a note, or sounds a key that I didn't strike.
+12. Without `--pedal`, a pedal changes no answer.
 
 ## Other rules
 ### Settled by the owner
@@ -26,6 +28,8 @@
 - A chord is staggered for the sake of a lone note that follows it only as far as leaving it a quarter of a strip. So with `0 8 C3 E3` and `8 6 C3`, the second C3 loses 4 s.
 - Tones aren't filtered when they're moved up. Interpolation is linear, so a 10 kHz partial that's moved up two octaves is heard at 8 kHz.
 - A performance lasts at most 12 hours, and a tone's sample rate is from 1,000 to 1,000,000 Hz.
+- A release that would bring back a strike that I never released is moved or left out. If a doubling note ended while its key was lifted, my own note-off would be taken for the release of that earlier strike. So no suggestion has the key up as such a note ends, and any cut is listed.
+- Ticks are too coarse for a release when no two of them, at least `--pace` apart, fit inside the note while another key sounds. Otherwise the key is up for at least a tick, however long that is, and even if it loses more sound than the cut would have.
 
 ### The keyboard and its files
 - Keys move on whole milliseconds. A strip has run out when it has less than a millisecond of tape left.
@@ -37,7 +41,7 @@
 - In the folder of tones, hidden files and those that don't end in .wav are passed over. A WAV file that isn't named for a key, a second one for a key, or a link that leads out of the folder is refused. So is an output in that folder, or a link to a name in it, unless it's a pipe.
 - `render` prints its report on standard error. So does `stagger`, if its output goes to the same file or pipe as standard output.
 - An output file is written whole or not at all. Ctrl-C leaves nothing behind, but a kill or a power cut may leave a hidden file beside it, until it's next written.
-- MIDI velocities, pedals, other controllers and the drum channel are ignored, and the chosen channels share one keyboard. A note lasts at least 1 ms, and one that isn't released in its own track ends at that track's next strike of its key, or with the track.
+- MIDI velocities, controllers other than the sustain pedal and the drum channel are ignored, and the chosen channels share one keyboard. A note lasts at least 1 ms, and one that isn't released in its own track ends at that track's next strike of its key, or with the track.
 - The key to keep holding has to sound through the whole gap. It can be a note of the tune, unless another key of the same chord is already up. Several keys may be up at once, if there isn't time to take turns.
 - If no note is cut, nothing is suggested. Otherwise releases are planned for a shaft at full speed, so a note that only lasts thanks to drag may get one.
 - A note with enough tape may get a release, to leave some for a note that follows too soon on the same key.
@@ -50,3 +54,12 @@
 - For a MIDI performance, every suggested release and press is on one of its ticks, saved or not. It's listed to the nearest millisecond, and `--pace` holds of the listed times. Of several ticks that have the same millisecond, the last is used.
 - A suggestion releases every chosen note that holds the key, in its own track and channel, and presses again each that lasts beyond the press. Both events have the note's velocity, and follow my own events at their tick. With no suggestions, the file is an exact copy.
 - A text score is saved as format 0, with a tempo of 120 beats a minute and 500 ticks a beat. Notes are on channel 1 with velocity 80, and at any one tick releases come before presses.
+
+### The sustain pedal, with `--pedal`
+- A key that the pedal holds sounds, uses tape and drags as if my finger held it, and is listed as released when the pedal comes up. Striking it meanwhile is striking a key that's down.
+- The pedal catches a release only if it went down at an earlier millisecond. So if it comes up and goes down at one instant, it lets the old notes go, including any released just then.
+- In a MIDI file it's controller 64, which is down at 64 or more, and holds only the notes of its own track and channel. Another such value while it's down changes nothing. If it's never lifted, it comes up when its track ends.
+- In a score it's the word `pedal`, in lower case, which may share a line with keys. Pedals that overlap are one, but one that starts just as the pedal comes up is a new one.
+- A MIDI pedal counts toward the 12 hours only if it holds a note beyond them. A pedal that holds nothing doesn't lengthen the sound.
+- A saved score, and MIDI that's saved from a score, have just the notes, at the lengths that were played. My MIDI file keeps its pedals.
+- When my MIDI file is saved as MIDI, a key is released only while every pedal that could hold it is up or changing, and is back down before I let go of it under a pedal. It's released early, ahead of the pedal, if that wins back a quarter of a strip, or enough tape to last until the pedal comes up or the note ends.
