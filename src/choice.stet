@@ -1,4 +1,5 @@
-// Which part of a MIDI file is for this keyboard. Tracks and channels count from 1.
+// What to play of a performance: which part of a MIDI file, and whether its pedal. Tracks and
+// channels count from 1.
 
 must not panic
 
@@ -9,7 +10,7 @@ pub data Tracks { numbers: List<Int> }
 pub data Channels { numbers: List<Int> }
 
 // A list that's left out allows every track, or every channel.
-pub data Choice { tracks: Tracks? = none, channels: Channels? = none }
+pub data Choice { tracks: Tracks? = none, channels: Channels? = none, with_pedal: Bool = false }
 
 pub fn Choice.is_everything(self) -> Bool { @tracks is none and @channels is none }
 

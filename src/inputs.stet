@@ -15,25 +15,25 @@ import ./wav
 pub data BadInput { message: Text }
 
 // A performance, and what it was read from.
-pub type Piece = text(Performance) | song(midi.Song)
+pub type Piece = text(Performance, Choice) | song(midi.Song)
 
 pub fn Piece.played(self) -> read Performance {
   match self {
-    :text(played) => played
+    :text(played, _) => played
     :song(song) => song.played
   }
 }
 
 pub fn Piece.chosen(self) -> Choice {
   match self {
-    :text(_) => Choice {}
+    :text(_, chosen) => chosen
     :song(song) => song.chosen
   }
 }
 
 pub fn Piece.grid(self) -> Grid {
   match self {
-    :text(_) => Grid {}
+    :text(_, _) => Grid {}
     :song(song) => song.grid()
   }
 }
@@ -51,7 +51,7 @@ fn parse_performance(contents: [u8], chosen: Choice) -> Piece {
   if midi.is_midi(contents) {
     :song(midi.parse(contents, chosen))
   } else {
-    :text(score.parse(contents))
+    :text(score.parse(contents, chosen.with_pedal), chosen)
   }
 }
 

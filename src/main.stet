@@ -27,6 +27,7 @@ data Options {
   drag: DragPercent = 0.2,  // how much each extra strip slows the shaft
   track: Tracks?,           // play only these tracks of a MIDI file, as in 2,3
   channel: Channels?,       // play only these channels of a MIDI file
+  pedal: Bool,              // let the sustain pedal hold keys down
   command: Command,
 }
 
@@ -66,7 +67,7 @@ type Session { piece: Piece, tapes: List<Tape>, machine: Machine }
   claim @machine.has_strips_of(@tapes)
 
 fn load(options: Options, performance: cli.File, tones: cli.File) -> Session {
-  chosen = Choice { tracks: options.track, channels: options.channel }
+  chosen = Choice { tracks: options.track, channels: options.channel, with_pedal: options.pedal }
   piece = inputs.read_performance(performance.path(), chosen)
   dubbed = tapes.dub_all(inputs.read_tones(tones.path()), options.strip.units)
   machine = Machine(dubbed, options.drag.units, options.spring)
@@ -164,7 +165,7 @@ fn as_midi(piece: Piece, lifts: [Lift], revised: Performance) -> List<u8> {
   claim if succeeds { midi_writer.reads_back(result, piece.chosen(), revised) }
 
   file = match piece {
-    :text(_) => midi_writer.write(revised)
+    :text(_, _) => midi_writer.write(revised)
     :song(song) => midi_writer.revise(song, lifts)
   }
 

@@ -2,10 +2,12 @@
 //
 //   0    12   C3 E3 G3  # a comment
 //   1.5  0.25 F#4
+//   1.6  4    pedal
 
 must not panic
 
 import ./keys
+import ./pedal { Press }
 import ./performance { Millis, Note, Performance, seconds }
 
 pub table Mistake | message: Str {
@@ -24,18 +26,18 @@ pub BadLine is Shown {
 
 type Seconds = Decimal(3)
 
-pub fn parse(text: [u8]) -> Performance fails BadLine {
-  var notes = List<Note>(), number = 0
+pub fn parse(text: [u8], with_pedal: Bool = false) -> Performance fails BadLine {
+  var notes = List<Note>(), presses = List<Press>(), number = 0
   lines = (text.strip_prefix("\u{feff}") else text).replace("\r\n", "\n").replace("\r", "\n")
   for line in lines.split('\n') {
     number += 1
-    parse_line(line, edit notes) catch mistake { fail BadLine { number, mistake } }
+    parse_line(line, edit notes, edit presses) catch mistake { fail BadLine { number, mistake } }
   }
 
-  Performance(notes)
+  if with_pedal { pedal.sustain(notes, presses) } else { Performance(notes) }
 }
 
-fn parse_line(line: [u8], edit notes: List<Note>) fails Mistake {
+fn parse_line(line: [u8], edit notes: List<Note>, edit presses: List<Press>) fails Mistake {
   // A # inside a word is a sharp, so only one that starts a word starts a comment.
   var words = line.words().list()
   if words.find_where(word => word.starts_with("#")) is some(at) { words.truncate(at) }
@@ -46,8 +48,12 @@ fn parse_line(line: [u8], edit notes: List<Note>) fails Mistake {
   end = Millis.of(start + parse_time(words[1])) else fail :too_late
   if end == start { fail :no_length }
   for word in words[2..] {
-    key = keys.parse(word) else fail :bad_key
-    notes.push(Note { key, start, end })
+    if word == "pedal".bytes {
+      presses.push(Press { down: start, up: end })
+    } else {
+      key = keys.parse(word) else fail :bad_key
+      notes.push(Note { key, start, end })
+    }
   }
 }
 

@@ -25,6 +25,20 @@ test "a mistake is reported with its line" {
   expect parse("0 1 C4 H4") fails BadLine { number: 1, mistake: :bad_key }
 }
 
+test "a pedal stands in place of a key, and holds only if it's asked to" {
+  text = "0 1 C4\n0.5 1 E4 pedal # both\n1.2 1.8 pedal\n9 1 pedal"
+  expect parse(text, with_pedal: true).notes == [note(60, 0, 3000), note(64, 500, 3000)]
+  expect parse(text).notes == [note(60, 0, 1000), note(64, 500, 1500)]
+}
+
+test "a pedal's times are checked as a note's are" {
+  with_pedal = each(false, true)
+  expect parse("1 pedal", with_pedal) fails BadLine { number: 1, mistake: :incomplete }
+  expect parse("-1 2 pedal", with_pedal) fails BadLine { number: 1, mistake: :bad_time }
+  expect parse("1 0 pedal", with_pedal) fails BadLine { number: 1, mistake: :no_length }
+  expect parse("43200 0.001 pedal", with_pedal) fails BadLine { number: 1, mistake: :too_late }
+}
+
 test "what's written reads back the same" (strokes: List<Stroke>) {
   played = performance_of(strokes)
   expect parse(write(played)).notes == played.notes

@@ -1,0 +1,38 @@
+import ./sketches { Hold, Onset, Stroke, note, notes_of }
+
+fn press(down: Millis, up: Millis) -> Press { Press { down, up } }
+
+test "the pedal catches a release only between going down and coming up" {
+  pedal = Pedal([press(10, 20)])
+  expect [9, 10, 11, 19, 20, 21].map(time => pedal.lets_go(time)) == [9, 10, 20, 20, 20, 21]
+}
+
+test "presses that overlap are one, and those that touch are two" {
+  pedal = Pedal([press(20, 30), press(5, 20), press(0, 10), press(1, 2), press(20, 20)])
+  expect pedal.presses == [press(0, 20), press(20, 30)]
+}
+
+test "a key that's struck while the pedal holds it is released and pressed at that instant" {
+  expect sustain([note(60, 0, 10), note(60, 50, 60)], [press(0, 120)]).notes
+    == [note(60, 0, 50), note(60, 50, 120)]
+}
+
+test "keys are down as the ticket says, a millisecond at a time" (
+  strokes: List<Stroke>,
+  pedalling: List<(Onset, Hold)>,
+) {
+  written = notes_of(strokes)
+  presses = pedalling.map(((down, hold)) => press(down, down + hold))
+  played = sustain(written, presses).notes
+  for key in 60..=63 {
+    var was_down = false
+    for time in 0..150 {
+      is_pedalled = presses.any(held => held.down < time and time < held.up)
+      was_down = sketches.is_down(written, key, time) or (was_down and is_pedalled)
+      expect sketches.is_down(played, key, time) == was_down
+    }
+  }
+
+  expect Set.of(played.map(held => (held.key, held.start)))
+    == Set.of(written.map(held => (held.key, held.start)))
+}
