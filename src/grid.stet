@@ -3,6 +3,7 @@
 must not panic
 
 import ./keys { Pitch }
+import ./pedal { Pedal, Press }
 import ./performance { Millis, max_millis }
 import ./tempo { TempoMap }
 
@@ -11,6 +12,8 @@ pub data Grid {
   tempo_map: TempoMap? = none,
   // The times at which a key mustn't already be lifted, in order.
   barriers: List<(Pitch, Millis)> = [],
+  // For each key, when a pedal would catch its release. It's empty if there are no pedals to mind.
+  pedals: List<Pedal> = [],
 }
 
 pub spec fn Grid.has(self, time: Int) -> Bool {
@@ -36,6 +39,11 @@ pub fn Grid.at_or_after(self, time: Int) -> Int {
   tempo_map = @tempo_map else return time
   if not (0 < time <= max_millis) { return time }
   tempo_map.ticks_around(time - 1).next_time else max_millis + 1
+}
+
+// The press that would keep a key down if it were released at `time`.
+pub fn Grid.catching(self, key: Pitch, time: Int) -> Press? {
+  (try @pedals.get(key)).catching(time)
 }
 
 // A lift that starts at `time` has to end before this.

@@ -7,7 +7,8 @@
 //
 // It looks ahead as if the shaft ran at full speed, so drag can only leave it tape to spare.
 //
-// Keys move only on the grid, so a deadline is rounded down to it, and a wait is rounded up.
+// Keys move only on the grid, so a deadline is rounded down to it, and a wait is rounded up. A
+// key isn't lifted while a pedal would catch it, so its turn comes before that press, or after it.
 
 import ./grid { Grid }
 import ./keys { Pitch, key_count }
@@ -212,6 +213,8 @@ fn Planner.lift_if_due(edit self) -> Int {
     } else if @try_lift(needs[at]) {
       @make_room_for(needs[at + 1..])
       return @next_release
+    } else if @grid.catching(needs[at].key, now) is some(press) {
+      look_again = min(look_again, press.up)
     } else if @grid.next_barrier(needs[at].key, now) is some(barrier) {
       look_again = min(look_again, barrier)
     }
@@ -247,7 +250,8 @@ fn Planner.turn_before(self, need: Need, end: Int) -> Int {
 
   // A turn is a gap, and then a pause for the player.
   gap = need.turn - @pace
-  start = min(need.latest, @grid.at_or_before(@grid.at_or_before(end - @pace) - gap))
+  due = min(need.latest, @grid.at_or_before(@grid.at_or_before(end - @pace) - gap))
+  start = min(due, @clear_of_pedal(need.note, due))
 
   barrier = @grid.next_barrier(need.key, start) else return start
   min(start, @grid.at_or_before(@grid.at_or_before(barrier - 1) - max(gap, @pace)))
@@ -286,12 +290,37 @@ fn Planner.need(self, index: Size) -> Need? {
   // A lift that ends at `back_by` also keeps the tape from being played in the meantime.
   used = strip.position.ceil_div(tape_per_milli)
   until_home = (used + back_by - now).ceil_div(@transport.spring + 1)
-  latest = @grid.at_or_before(min(runs_out, back_by - @gap(index, until_home)))
+  due = @grid.at_or_before(min(runs_out, back_by - @gap(index, until_home)))
+  latest = @clear_of_pedal(index, due)
+  if latest + @pace > last_press { return none }
 
   // Lifts overlap only if there are too many keys to take whole turns within one strip's length.
   whole_turn = @gap(index, (used + latest - now).ceil_div(@transport.spring)) + @pace
   share = strip.length / tape_per_milli / @down.size
   Need { note: index, key: note.key, earliest, latest, turn: max(min(whole_turn, share), @pace) }
+}
+
+// If a pedal would catch a lift at `due`, moves it to one end of that press.
+fn Planner.clear_of_pedal(self, index: Size, due: Int) -> Int {
+  press = @grid.catching(@revision.notes[index].key, due) else return due
+  if @is_worth_lifting_at(index, press.down) { press.down } else { press.up }
+}
+
+// An early lift has to win a quarter of a strip, or else enough to outlast the note or the pedal.
+// Otherwise a chord that's pedalled just after it's struck would stutter, and still be cut.
+fn Planner.is_worth_lifting_at(self, index: Size, time: Millis) -> Bool {
+  note = @revision.notes[index]
+  now = @transport.now
+  if time < max(now, note.start + @pace) { return false }
+
+  strip = @transport.voices[note.key].strip
+  runs_out = now + strip.time_left()
+  var wanted = min(@shortfall(index), strip.length / tape_per_milli / 4)
+  if @grid.catching(note.key, runs_out) is some(press) { wanted = min(wanted, press.up - runs_out) }
+
+  // It wins the tape that's been used, and plays none while that rewinds.
+  used = strip.position / tape_per_milli + time - now
+  used + max(used / @transport.spring, @pace) >= wanted
 }
 
 // How many milliseconds of tape the note lacks.
@@ -308,7 +337,7 @@ fn Planner.gap(self, index: Size, until_home: Int) -> Int {
 }
 
 // Returns false if the key is another's anchor, it has none that can sound through the shortest
-// lift, or a barrier is in the way.
+// lift, or a pedal or a barrier is in the way.
 fn Planner.try_lift(edit self, need: Need) -> Bool {
   proved require @down.has(need.note) and @revision.notes[need.note].start < @transport.now
   proved require @is_settled(), @grid.has(@transport.now)
@@ -321,6 +350,8 @@ fn Planner.try_lift(edit self, need: Need) -> Bool {
   if @lifted.any(lifted => lifted.anchor == need.note) { return false }
 
   now = @transport.now
+  if @grid.catching(need.key, now) is not none { return false }
+
   others = @down.filter(index => @can_anchor(index, need.note))
   anchor = @best_anchor(others, need.note) else return false
   press = @press_time(need.note, anchor) else return false

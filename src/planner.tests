@@ -1,5 +1,6 @@
 import random
 import ./model
+import ./pedal { Pedal, Press }
 import ./performance { Note }
 import ./playback
 import ./revision { Lift }
@@ -125,6 +126,50 @@ test "a chord is saved wherever a barrier falls, and no lift crosses it" {
     expect not suggested.lifts.any(lift => lift.key == key and lift.release < barrier <= lift.press)
     expect playback.find_cuts(suggested.performance(), uniform(8000)) == []
   }
+}
+
+// Every key has the same pedal.
+fn pedalled(presses: [(Millis, Millis)]) -> Grid {
+  Grid { pedals: List.filled(key_count, Pedal(presses.map(((down, up)) => Press { down, up }))) }
+}
+
+test "keys take their turns before a pedal would catch them" {
+  suggested =
+    stagger(Performance(chord(2, 0, 11_400)), uniform(8000), 50, pedalled([(5000, 11_400)]))
+  expect suggested.lifts == [
+    Lift { key: 0, release: 4750, press: 4950, anchor: 1 },
+    Lift { key: 1, release: 5000, press: 5200, anchor: 0 },
+  ]
+}
+
+test "a lift that would win little waits for the pedal to come up, or is left out" {
+  played = Performance(chord(2, 0, 15_400) + [note(72, 11_000, 15_400)])
+  expect stagger(played, uniform(8000), 50, pedalled([(300, 15_400)])).lifts == []
+  expect stagger(played, uniform(8000), 50, pedalled([(300, 12_000)])).lifts == [
+    Lift { key: 0, release: 12_000, press: 12_200, anchor: 72 },
+    Lift { key: 1, release: 12_201, press: 12_390, anchor: 72 },  // Once its chord can take over.
+  ]
+}
+
+test "an early lift is made if it wins a quarter of a strip, even if the note is still cut" {
+  lifts =
+    stagger(Performance(chord(2, 0, 30_000)), uniform(8000), 50, pedalled([(5000, 30_000)])).lifts
+  expect lifts.map(lift => lift.key) == [0, 1] and lifts[1].release == 5000
+}
+
+test "an early lift is made if it lets a chord outlast the pedal" {
+  played = Performance(chord(each(2, 3), 0, each(8500, 20_000)))
+  suggested = stagger(played, uniform(8000), 50, pedalled([(1200, 8500)]))
+  expect playback.find_cuts(suggested.performance(), uniform(8000)) == []
+}
+
+test "a chord goes on through changes of pedal, and is lifted only at them" {
+  up_for = each(0, 100, 600)
+  grid = pedalled(List.filled_by(30, bar => (2000 * bar + up_for, 2000 * bar + 2000)))
+  machine = uniform(8000, drag: 20)
+  suggested = stagger(Performance(chord(each(2, 3), 0, 60_000)), machine, 50, grid)
+  expect suggested.lifts.all(lift => lift.release % 2000 <= up_for)
+  expect playback.find_cuts(suggested.performance(), machine) == []
 }
 
 type QuickPace = Int where 1 <= it <= 4
