@@ -31,10 +31,11 @@ pub fn Piece.chosen(self) -> Choice {
   }
 }
 
-pub fn Piece.grid(self) -> Grid {
+// A song that's saved as MIDI keeps its pedals. Anything else that's saved has just the notes.
+pub fn Piece.grid(self, saves_midi: Bool) -> Grid {
   match self {
     :text(_, _) => Grid {}
-    :song(song) => song.grid()
+    :song(song) => if saves_midi { song.grid_with_pedals() } else { song.grid() }
   }
 }
 

@@ -118,7 +118,7 @@ fn stagger(session: Session, settings: Stagger) {
   claim never uses save except [save_bytes]
 
   claim before report.list_lifts(lifts) {
-    any Piece.grid(_) returned grid {
+    any Piece.grid(_, _) returned grid {
       every lift in lifts { grid.has(lift.release) and grid.has(lift.press) }
     }
   }
@@ -135,17 +135,18 @@ fn stagger(session: Session, settings: Stagger) {
     }
   }
 
+  saves_midi = settings.out is some(out) and (settings.midi or is_named_as_midi(out.text()))
   suggested = planner.stagger(
     session.piece.played(),
     session.machine,
     settings.pace.units,
-    session.piece.grid(),
+    session.piece.grid(saves_midi),
   )
   revised = suggested.performance()
   var is_stdout_taken = false
   if settings.out is some(out) {
     is_stdout_taken = is_stdout(out.path())
-    contents = if settings.midi or is_named_as_midi(out.text()) {
+    contents = if saves_midi {
       as_midi(session.piece, suggested.lifts, revised) catch TooLarge(_) {
         fail io.error(out.path(), :too_large)
       }

@@ -510,3 +510,57 @@ test "a pedalled chord is played, staggered and saved like one that's held" with
     expect read_file_bytes("got") == read_file_bytes("wanted")
   })
 }
+
+// The chord of chord.txt, held by the pedal from 0.1 s, and let go by the fingers at 0.2 s.
+fn pedalled_song() -> List<u8> {
+  midi_file(["00 903c40  00 4040  00 4340  14 b0407f  14 903c00  00 4000  00 4300  8204 b04000"])
+}
+
+test "with --pedal, a song's pedalled chord plays like one that's held" with scenarios {
+  command = each("render", "stagger")
+  with_tool(() => {
+    write_file("song.mid", pedalled_song())
+    expect run_command("cuts song.mid tones").stdout == "No notes cut short.\n"
+    expect run_command("cuts song.mid tones --pedal") == run_command("cuts chord.txt tones")
+    expect run_command("{command} song.mid tones --pedal --drag 0 -o got")
+      == run_command("{command} chord.txt tones --drag 0 -o wanted")
+    expect read_file_bytes("got") == read_file_bytes("wanted")
+  })
+}
+
+test "a song that's saved with its pedal gets no release that the pedal would catch"
+    with scenarios {
+  with_tool(() => {
+    write_file("song.mid", pedalled_song())
+    expect run_command("stagger song.mid tones --pedal -o new.mid") == CommandResult {
+      stdout: "No releases to suggest.\n\n" + run_command("cuts chord.txt tones").stdout,
+    }
+
+    expect read_file_bytes("new.mid") == pedalled_song()
+  })
+}
+
+test "a song is staggered ahead of its pedal, which is copied" with scenarios {
+  with_tool(() => {
+    // The pedal goes down at 0.7 s, and the fingers let go at 0.9 s.
+    write_file("song.mid", midi_file([
+      "00 903c41  00 4042  810c b0407f  28 803c00  00 4000  78 b04000",
+    ]))
+    options = "tones --pedal --drag 0"
+    stdout = """
+      2 releases suggested:
+      key  release  press again  keep holding
+      C4     0.600        0.650  E4
+      E4     0.700        0.750  C4
+
+      No notes cut short.
+
+      """
+    expect run_command("stagger song.mid {options} -o new.mid") == CommandResult { stdout }
+    expect read_file_bytes("new.mid") == midi_file([
+      "00 903c41  00 4042  78 803c41  0a 903c41  0a b0407f  00 804042  0a 904042"
+        + "1e 803c00  00 4000  78 b04000",
+    ])
+    expect run_command("cuts new.mid {options}").stdout == "No notes cut short.\n"
+  })
+}

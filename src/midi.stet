@@ -1,11 +1,13 @@
-// Reads a performance from a Standard MIDI File. Only notes and tempos matter to this keyboard.
+// Reads a performance from a Standard MIDI File. Only notes, tempos and the sustain pedal matter to
+// this keyboard.
 
 must not panic
 
 import cursor { Cursor }
 import ./choice { Choice }
 import ./grid { Grid }
-import ./keys { Pitch }
+import ./keys { Pitch, key_count }
+import ./pedal { Pedal, Press }
 import ./performance { Millis, Note, Performance }
 import ./tempo { Tempo, TempoMap, TicksPerBeat }
 
@@ -44,20 +46,35 @@ data TickNote {
   covers_unreleased: Bool = false,  // An earlier strike of its key and channel is never released.
 }
 
+// `up` is none while the pedal is down.
+data TickPress { down: Size, up: Size? = none }
+
 // Where a track's events are in the file.
 pub data Extent { start: Size, size: Size }
 
-data Track { extent: Extent, notes: List<TickNote> = [], tempos: List<Tempo> = [], end: Size = 0 }
+data Track {
+  extent: Extent,
+  notes: List<TickNote> = [],
+  presses: Map<Channel, List<TickPress>> = Map(),
+  tempos: List<Tempo> = [],
+  end: Size = 0,
+}
 
 pub type Event =
   | on(channel: Channel, key: Pitch, velocity: u8)
   | off(channel: Channel, key: Pitch)
+  | pedal(channel: Channel, is_down: Bool)
   | tempo(u32)
   | end_of_track
   | other
 
-// A note as the file has it, which may overlap others on its key.
-pub data Strike { track: Size, channel: Channel, velocity: u8, note: Note }
+const sustain_controller = 64
+
+// A note as the file has it, which may overlap others on its key. A pedal may hold it for longer.
+pub data Strike { track: Size, channel: Channel, velocity: u8, note: Note, held_until: Millis }
+  where note.end <= held_until
+
+fn Strike.held(self) -> Note { Note { ..@note, end: @held_until } }
 
 // A file, and the part of it that was chosen.
 pub type Song {
@@ -67,11 +84,33 @@ pub type Song {
   pub readonly chosen: Choice,
   pub readonly strikes: List<Strike>,  // Each track's are in order of release.
   pub readonly played: Performance,
+  pedals: Map<(Size, Channel), Pedal>,  // By track and channel.
   barriers: List<(Pitch, Millis)>,
 }
   claim every strike in @strikes { @chosen.includes(strike.track, strike.channel) }
 
 pub fn Song.grid(self) -> Grid { Grid { tempo_map: @tempo_map, barriers: @barriers } }
+
+// The grid for suggestions that go into the file itself, where its pedals act on them too.
+pub fn Song.grid_with_pedals(self) -> Grid {
+  if @pedals.is_empty() { return @grid() }
+
+  var caught = List.filled(key_count, List<Press>()), barriers = @barriers
+  for place, strikes in @strikes.group_by(strike => (strike.track, strike.channel)) {
+    sustain = @pedals.get(place) else continue
+    for note in Performance(strikes.map(strike => strike.held())).notes {
+      caught[note.key].append(sustain.during(note))
+    }
+
+    // If a lift had already released such a note, the pedal would have nothing to catch.
+    for strike in strikes {
+      if strike.held_until > strike.note.end { barriers.push((strike.note.key, strike.note.end)) }
+    }
+  }
+
+  barriers.sort()
+  Grid { tempo_map: @tempo_map, barriers, pedals: caught.map(presses => Pedal(presses)) }
+}
 
 pub fn is_midi(file: [u8]) -> Bool { file.starts_with("MThd") }
 
@@ -86,7 +125,14 @@ pub fn parse(file: [u8], chosen: Choice = Choice {}) -> Song fails Unreadable | 
   tempo_map = TempoMap.of(ticks_per_beat, tracks.flat_map(track => track.tempos))
     else fail Unreadable.too_late
   var strikes = List<Strike>(), barriers = List<(Pitch, Millis)>()
+  var pedals = Map<(Size, Channel), Pedal>()
   for index, track in tracks {
+    for channel, _ in track.presses {
+      if chosen.with_pedal and chosen.includes(index + 1, channel) {
+        pedals[(index + 1, channel)] = track.pedal(channel, tempo_map)
+      }
+    }
+
     for note in track.notes {
       if not chosen.includes(index + 1, note.channel) { continue }
 
@@ -95,11 +141,13 @@ pub fn parse(file: [u8], chosen: Choice = Choice {}) -> Song fails Unreadable | 
 
       // However brief a note is, its pitch is kept.
       end = Millis.of(max(released, start + 1)) else fail Unreadable.too_late
+      let_go = pedals.get((index + 1, note.channel))?.lets_go(released) else released
       strikes.push(Strike {
         track: index + 1,
         channel: note.channel,
         velocity: note.velocity,
         note: Note { key: note.key, start, end },
+        held_until: max(let_go, end),
       })
 
       // If a lift had already released this note, its own release would go to that earlier strike,
@@ -110,9 +158,31 @@ pub fn parse(file: [u8], chosen: Choice = Choice {}) -> Song fails Unreadable | 
 
   if strikes.is_empty() and not chosen.is_everything() { fail NoSuchPart.no_notes }
   barriers.sort()
-  played = Performance(strikes.map(strike => strike.note))
+  played = Performance(strikes.map(strike => strike.held()))
   extents = tracks.map(track => track.extent)
-  Song { file, extents, tempo_map, chosen, strikes, played, barriers }
+  Song { file, extents, tempo_map, chosen, strikes, played, pedals, barriers }
+}
+
+fn Track.pedal(self, channel: Channel, tempo_map: TempoMap) -> Pedal fails Unreadable {
+  var presses = List<Press>()
+  for press in @presses.get(channel) else [] {
+    down = tempo_map.millis(press.down) else break
+    if tempo_map.millis(press.up else @end) is some(up) {
+      presses.push(Press { down, up })
+      continue
+    }
+
+    // It stays down for too long, which matters only if it catches a note.
+    for note in @notes {
+      if note.channel == channel
+          and tempo_map.millis(note.end else @end) is some(at)
+          and at > down {
+        fail :too_late
+      }
+    }
+  }
+
+  Pedal(presses)
 }
 
 fn read_chunks(file: [u8]) -> (TicksPerBeat, List<Track>) {
@@ -150,6 +220,14 @@ fn read_track(body: [u8], extent: Extent) -> Track {
       }
       :off(channel, key) => if unreleased.get_or_insert((channel, key), []).pop() is some(note) {
         track.notes.push(TickNote { ..note, end: now })
+      }
+      :pedal(channel, is_down) => {
+        edit presses = track.presses.get_or_insert(channel, [])
+        if edit presses.last() is some(press) and press.up is none {
+          if not is_down { press.up = now }
+        } else if is_down {
+          presses.push(TickPress { down: now })
+        }
       }
       :tempo(micros_per_beat) => track.tempos.push(Tempo { tick: now, micros_per_beat })
       :end_of_track => break
@@ -194,6 +272,7 @@ fn read_channel_event(edit reader: Cursor, kind: u8, channel: Channel) -> Event 
   match kind {
     0x9 if second > 0 => :on(channel, first, second)
     0x8 | 0x9 => :off(channel, first)
+    0xb if first == sustain_controller => :pedal(channel, second >= 64)
     else => :other
   }
 }

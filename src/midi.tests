@@ -1,4 +1,4 @@
-import ./choice { Tracks }
+import ./choice { Channels, Tracks }
 import ./sketches { is_down, midi_file, note }
 
 fn notes_in(tracks: [Str]) -> List<Note> { parse(midi_file(tracks)).played.notes }
@@ -92,3 +92,94 @@ test "a note that isn't chosen can't make the performance too long" {
 }
 
 test "with no choice, a file without notes is silent" { expect notes_in(["00 ff2f00"]) == [] }
+
+fn pedalled(tracks: [Str], chosen: Choice = Choice {}) -> List<Note> {
+  parse(midi_file(tracks), Choice { ..chosen, with_pedal: true }).played.notes
+}
+
+test "the pedal is controller 64, which is down from 64 up" {
+  track = "00 903c40  01 b04040  01 803c00  01 b0407f  07 403f  0a ff2f00"
+  expect pedalled([track]) == [note(60, 0, 50)]
+  expect notes_in([track]) == [note(60, 0, 10)]
+  expect pedalled(["00 903c40  01 b0{each("403f", "427f")}  01 803c00  0a ff2f00"])
+    == [note(60, 0, 10)]
+}
+
+test "a pedal holds only its own track and channel, until that track ends" {
+  expect pedalled([
+    "00 b0407f  00 903c40  00 913e40  02 803c00  00 813e00  08 ff2f00",
+    "00 904040  02 4000  20 ff2f00",
+  ]) == [note(60, 0, 50), note(62, 0, 10), note(64, 0, 10)]
+}
+
+test "a release is caught by the millisecond, whatever the order of events within it" {
+  for events in ["b0407f  00 803c00", "803c00  00 b0407f"] {
+    expect pedalled(["00 903c40  02 {events}  08 ff2f00"]) == [note(60, 0, 10)]
+  }
+
+  for events in ["803c00  00 b04000  00 407f", "b04000  00 407f  00 803c00"] {
+    expect pedalled(["00 b0407f  00 903c40  02 {events}  08 ff2f00"]) == [note(60, 0, 10)]
+  }
+
+  // With ticks of 0.1 ms, the pedal goes down a tick earlier, but in the same millisecond.
+  expect pedalled(["00 ff5103 002710  00 903c40  64 b0407f  01 803c00  64 ff2f00"])
+    == [note(60, 0, 10)]
+}
+
+test "an instant note is caught by when it was released, and not by the millisecond that it's given" {
+  expect pedalled(["00 b0407f  00 903c40  00 3c00  02 3e40  00 3e00  08 ff2f00"])
+    == [note(60, 0, 1), note(62, 10, 50)]
+}
+
+test "the pedal sounds no key for a stray release or a drum" {
+  expect pedalled(["00 b0407f  00 b9407f  00 992440  02 2400  00 803c00  08 ff2f00"]) == []
+}
+
+test "a pedal makes the performance too long only if it holds a note for too long" {
+  late = "ffffff7f ff2f00"
+  caught = "00 903c40  01 b0407f  01 803c00  {late}"
+  expect pedalled([caught]) fails :too_late
+  expect notes_in([caught]) == [note(60, 0, 10)]
+  for pedalling in ["00 b0407f", "ffffff7f b0407f"] {
+    expect pedalled(["00 903c40  02 3c00  {pedalling}  {late}"]) == [note(60, 0, 10)]
+  }
+
+  second = Choice { channels: Channels { numbers: [2] } }
+  expect pedalled(["00 913e40  02 3e00  {caught}"], second) == [note(62, 0, 10)]
+}
+
+type Use = strike(TwoKeys) | release(TwoKeys) | pedal_down | pedal_up
+
+test "a track's pedal plays like a score's" (movements: List<(Wait, Use)>) {
+  var track = "", presses = List<Press>(), down: Millis? = none, time = 0
+  for (wait, use) in movements {
+    time += 5 * wait
+    track.add(
+      wait.hex(2) + match use {
+        :strike(key) => "90{key.hex(2)}40"
+        :release(key) => "80{key.hex(2)}40"
+        :pedal_down => "b04040"
+        :pedal_up => "b0403f"
+      }
+    )
+
+    if use is :pedal_down { down = down else time }
+    if use is :pedal_up and down.take() is some(since) {
+      presses.push(Press { down: since, up: time })
+    }
+  }
+
+  if down is some(since) { presses.push(Press { down: since, up: time }) }
+
+  // Only an instant note lasts one millisecond here, and it was released at its start.
+  written = parse(midi_file([track])).strikes.map(strike => strike.note)
+  held = written.map(was => {
+    released = if was.end == was.start + 1 { was.start } else { was.end }
+    Note {
+      ..was,
+      end: presses.first_where(press => press.down < released < press.up)?.up else was.end,
+    }
+  })
+
+  expect pedalled([track]) == Performance(held).notes
+}

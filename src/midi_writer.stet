@@ -77,7 +77,7 @@ fn movements_by_track(song: Song, lifts: [Lift]) -> List<List<Movement>> {
 
   // A release is for the latest strike, so the note that's released last is pressed again first.
   for strike in reverse song.strikes {
-    Strike { track, channel, velocity, note } = strike
+    Strike { track, channel, velocity, note, .. } = strike
     on_key = lifts_by_key.get(note.key) else continue
     for lift in on_key[on_key.partition_point(lift => lift.release <= note.start)..] {
       if lift.release >= note.end { break }

@@ -83,6 +83,21 @@ test "a release that's left in the file doesn't bring back a strike that was nev
   expect midi.parse(revise(song, suggested.lifts)).played.notes == suggested.performance().notes
 }
 
+test "a doubling note that the pedal will catch isn't left released by a lift" {
+  // Track 1 lets go of C4 at 90 ms, under a pedal that went down at 85 and outlasts track 2's C4.
+  chosen = Choice { with_pedal: true }
+  song = midi.parse(
+    midi_file([
+      "00 903c01  11 b0407f  01 803c00  0c ff2f00",
+      "00 903c03  00 4004  1a 3c00  04 ff2f00",
+    ]),
+    chosen,
+  )
+  suggested = planner.stagger(song.played, uniform(100, spring: 1), 10, song.grid_with_pedals())
+  expect suggested.lifts.any(lift => lift.key == 60)
+  expect reads_back(revise(song, suggested.lifts), chosen, suggested.performance())
+}
+
 // Generated songs are kept as events, which have their status and no wait.
 data Event { tick: Int, message: List<u8> }
 
@@ -90,11 +105,11 @@ data Event { tick: Int, message: List<u8> }
 fn random_message(edit rng: random.Rng) -> List<u8> {
   channel = [u8(0), 0, 0, 1, 9][rng.below(5)]
   key = u8(60 + rng.below(3))
-  match rng.below(12) {
+  match rng.below(14) {
     0..=4 => [0x90 + channel, key, u8(1 + rng.below(127))]
     5 | 6 => [0x90 + channel, key, 0]
     7 | 8 => [0x80 + channel, key, 64]
-    9 => [0xb0 + channel, 64, 127]
+    9 | 11 | 12 => [0xb0 + channel, 64, [u8(0), 63, 64, 127][rng.below(4)]]
     10 => from_hex(["c005", "f0027ef7", "ff030141"][rng.below(3)])
     // A tick is from nothing to 3 ms long.
     else =>
@@ -159,18 +174,19 @@ fn added_to(written: [Event], saved: [Event]) -> List<Event> {
   added
 }
 
-fn check_random_song(edit rng: random.Rng) {
+fn check_random_song(edit rng: random.Rng, with_pedal: Bool) {
   tracks = List.filled_by(3, _ => random_track(edit rng))
   chosen = Choice {
     tracks: if rng.below(2) == 0 { Tracks { numbers: [1, 3] } } else { none },
     channels: if rng.below(2) == 0 { Channels { numbers: [1] } } else { none },
+    with_pedal,
   }
 
   hex = tracks.map(events => encode(events))
   file = midi_file([hex[0], hex[1], hex[2]])
   song = midi.parse(file, chosen) catch midi.NoSuchPart(_) { return }
   machine = uniform(4 + rng.below(20), drag: 100, spring: 1 + rng.below(4))
-  suggested = planner.stagger(song.played, machine, 1 + rng.below(3), song.grid())
+  suggested = planner.stagger(song.played, machine, 1 + rng.below(3), song.grid_with_pedals())
   saved = revise(song, suggested.lifts)
   expect midi.parse(saved, chosen).played.notes == suggested.performance().notes
   expect saved == file or not suggested.lifts.is_empty()
@@ -201,5 +217,7 @@ test "a saved song reads back as described, keeps its events, and gains only the
   seed: u64,
 ) {
   var rng = random.new(seed)
-  for _ in 0..10 { check_random_song(edit rng) }
+  for _ in 0..10 {
+    for with_pedal in [false, true] { check_random_song(edit rng, with_pedal) }
+  }
 }

@@ -40,6 +40,15 @@ pub fn Pedal.catching(self, time: Int) -> Press? {
 // When a key that's released at `time` comes up.
 pub fn Pedal.lets_go(self, time: Millis) -> Millis { @catching(time)?.up else time }
 
+// The parts of the presses that fall within a note.
+pub fn Pedal.during(self, note: Note) -> List<Press> {
+  later = @presses[@presses.partition_point(press => press.up <= note.start)..]
+  later[..later.partition_point(press => press.down < note.end)].map(press => Press {
+    down: max(press.down, note.start),
+    up: min(press.up, note.end),
+  })
+}
+
 // Plays notes that all share one pedal.
 pub fn sustain(take notes: List<Note>, presses: List<Press>) -> Performance {
   pedal = Pedal(presses)
