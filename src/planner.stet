@@ -301,7 +301,9 @@ fn Planner.need(self, index: Size) -> Need? {
 }
 
 // If a pedal would catch a lift at `due`, moves it to one end of that press.
-fn Planner.clear_of_pedal(self, index: Size, due: Int) -> Int {
+inline fn Planner.clear_of_pedal(self, index: Size, due: Int) -> Int {
+  if @grid.pedals.is_empty() { return due }  // This is the planner's inner loop.
+
   press = @grid.catching(@revision.notes[index].key, due) else return due
   if @is_worth_lifting_at(index, press.down) { press.down } else { press.up }
 }
