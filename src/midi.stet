@@ -88,6 +88,8 @@ pub type Song {
   barriers: List<(Pitch, Millis)>,
 }
   claim every strike in @strikes { @chosen.includes(strike.track, strike.channel) }
+  claim pedal.only_holds_longer(@strikes.map(strike => strike.note), @played.notes)
+  claim @chosen.with_pedal or every strike in @strikes { strike.held_until == strike.note.end }
 
 pub fn Song.grid(self) -> Grid { Grid { tempo_map: @tempo_map, barriers: @barriers } }
 
@@ -127,13 +129,21 @@ pub fn parse(file: [u8], chosen: Choice = Choice {}) -> Song fails Unreadable | 
   var strikes = List<Strike>(), barriers = List<(Pitch, Millis)>()
   var pedals = Map<(Size, Channel), Pedal>()
   for index, track in tracks {
-    for channel, _ in track.presses {
-      if chosen.with_pedal and chosen.includes(index + 1, channel) {
+    invariant chosen.with_pedal or pedals.is_empty()
+    invariant chosen.with_pedal or every strike in strikes { strike.held_until == strike.note.end }
+
+    if chosen.with_pedal {
+      for channel, _ in track.presses {
+        if not chosen.includes(index + 1, channel) { continue }
+
         pedals[(index + 1, channel)] = track.pedal(channel, tempo_map)
       }
     }
 
     for note in track.notes {
+      invariant chosen.with_pedal
+        or every strike in strikes { strike.held_until == strike.note.end }
+
       if not chosen.includes(index + 1, note.channel) { continue }
 
       start = tempo_map.millis(note.start) else fail Unreadable.too_late

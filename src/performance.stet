@@ -51,6 +51,10 @@ pub fn Performance.new(take written: List<Note>) -> Performance {
     any note in result.notes { note.key == wanted.key and note.start == wanted.start }
   }
 
+  claim every note in result.notes {
+    any wanted in old written { note.key == wanted.key and note.start == wanted.start }
+  }
+
   // Notes that don't overlap are only put in order.
   claim if are_apart(old written) { is_permutation(result.notes, old written) }
 
@@ -75,6 +79,10 @@ pub fn Performance.new(take written: List<Note>) -> Performance {
 
     invariant every wanted in written[..done] {
       any kept in notes { kept.key == wanted.key and kept.start == wanted.start }
+    }
+
+    invariant every kept in notes {
+      any wanted in written[..done] { kept.key == wanted.key and kept.start == wanted.start }
     }
 
     invariant if are_apart(written) { notes == written[..done] }

@@ -226,7 +226,7 @@ fn Planner.lift_if_due(edit self) -> Int {
 
 // When to lift each key, so that its turn is over before the next one's has to begin.
 fn Planner.turn_times(self, needs: [Need]) -> List<Int> {
-  proved require needs.size <= key_count
+  proved require needs.size <= key_count, every need in needs { @down.has(need.note) }
   claim never panics
   claim result.size == needs.size and every at, need in needs { result[at] >= need.earliest }
 
@@ -244,7 +244,7 @@ fn Planner.turn_times(self, needs: [Need]) -> List<Int> {
 
 // The last time to start a turn that has to be over by `end`.
 fn Planner.turn_before(self, need: Need, end: Int) -> Int {
-  proved require end >= -2 * max_millis * key_count
+  proved require end >= -2 * max_millis * key_count, @down.has(need.note)
   claim result >= min(end, 0) - 2 * max_millis
   claim never panics
 
