@@ -41,8 +41,15 @@ pub fn Grid.at_or_after(self, time: Int) -> Int {
   tempo_map.ticks_around(time - 1).next_time else max_millis + 1
 }
 
+pub spec fn Grid.is_caught(self, key: Pitch, time: Int) -> Bool {
+  @pedals.get(key) is some(own) and pedal.catches(own.presses, time)
+}
+
 // The press that would keep a key down if it were released at `time`.
 pub fn Grid.catching(self, key: Pitch, time: Int) -> Press? {
+  claim (result is not none) == @is_caught(key, time)
+  claim if result is some(press) { press.down < time < press.up }
+
   (try @pedals.get(key)).catching(time)
 }
 

@@ -77,6 +77,9 @@ type Planner {
   // Keys move only on the grid.
   claim every lift in @revision.lifts { @grid.has(lift.release) and @grid.has(lift.press) }
 
+  // No key is released under a pedal.
+  claim every lift in @revision.lifts { not @grid.is_caught(lift.key, lift.release) }
+
 // A key that's up: the note that it will come back with, and the one that sounds until then.
 data Lifted { rest: Size, anchor: Size }
 
@@ -95,6 +98,7 @@ pub fn stagger(
   // So all that's claimed of a Revision holds between the suggestions and this performance.
   claim result.original == played.notes
   claim every lift in result.lifts { grid.has(lift.release) and grid.has(lift.press) }
+  claim every lift in result.lifts { not grid.is_caught(lift.key, lift.release) }
   claim terminates
   claim never panics
 
@@ -352,7 +356,7 @@ fn Planner.try_lift(edit self, need: Need) -> Bool {
   if @lifted.any(lifted => lifted.anchor == need.note) { return false }
 
   now = @transport.now
-  if @grid.catching(need.key, now) is not none { return false }
+  if @grid.catching(@revision.notes[need.note].key, now) is not none { return false }
 
   others = @down.filter(index => @can_anchor(index, need.note))
   anchor = @best_anchor(others, need.note) else return false
@@ -390,6 +394,7 @@ fn Planner.lift(edit self, lifting: Size, anchor: Size, press: Millis) {
   proved require @revision.notes[lifting].start < @transport.now < press
   proved require press < @revision.notes[lifting].end, press < @revision.notes[anchor].end
   proved require @grid.has(@transport.now), @grid.has(press)
+  proved require not @grid.is_caught(@revision.notes[lifting].key, @transport.now)
   claim @is_settled() and @transport.now == old @transport.now
   claim every index in @down { (old @down).has(index) }
   claim @revision.original == old @revision.original
