@@ -56,10 +56,7 @@
 - A text score is saved as format 0, with a tempo of 120 beats a minute and 500 ticks a beat. Notes are on channel 1 with velocity 80, and at any one tick releases come before presses.
 
 ### The sustain pedal, with `--pedal`
-- A key that the pedal holds sounds, uses tape and drags as if my finger held it, and is listed as released when the pedal comes up. Striking it meanwhile is striking a key that's down.
-- The pedal catches a release only if it went down at an earlier millisecond. So if it comes up and goes down at one instant, it lets the old notes go, including any released just then.
-- In a MIDI file it's controller 64, which is down at 64 or more, and holds only the notes of its own track and channel. Another such value while it's down changes nothing. If it's never lifted, it comes up when its track ends.
-- In a score it's the word `pedal`, in lower case, which may share a line with keys. Pedals that overlap are one, but one that starts just as the pedal comes up is a new one.
+- Another value of 64 or more while a MIDI pedal is down changes nothing.
+- In a score, `pedal` is in lower case, and may share a line with keys.
 - A MIDI pedal counts toward the 12 hours only if it holds a note beyond them. A pedal that holds nothing doesn't lengthen the sound.
-- A saved score, and MIDI that's saved from a score, have just the notes, at the lengths that were played. My MIDI file keeps its pedals.
 - When my MIDI file is saved as MIDI, a key is released only while every pedal that could hold it is up or changing, and is back down before I let go of it under a pedal. It's released early, ahead of the pedal, if that wins back a quarter of a strip, or enough tape to last until the pedal comes up or the note ends.

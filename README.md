@@ -42,6 +42,7 @@ code is 1 if a file can't be used or lacks the chosen part, and 2 for a wrong co
 | `--drag PERCENT` | 0.2 | With n strips engaged, the shaft's speed is 1 / (1 + drag × (n − 1)). |
 | `--track NUMBERS` | all | The tracks of a MIDI file to play, as in `2,3`. They count from 1. |
 | `--channel NUMBERS` | all | The channels to play, from 1 to 16. Channel 10, the drums, is never played. |
+| `--pedal` | | Let the sustain pedal hold keys down. Without it, pedals are ignored. |
 | `--volume PERCENT` | 25 | For `render`: how loud each strip is. If the sound clips, it says what would fit. |
 | `--pace SECONDS` | 0.05 | For `stagger`: the least time that it has a key up or down, and between two releases. |
 | `--midi` | | For `stagger`: save MIDI whatever the output's name is, as for a pipe. |
@@ -57,6 +58,31 @@ score has a start and a length in seconds, and then its keys. Middle C is C4.
 **The tones** are a folder of WAV files that are named for their keys, such as `C4.wav` and
 `Bb2.wav`. One is enough: a key without its own gets the nearest, played faster or slower. Samples
 can be 16, 24 or 32-bit integers, or 32-bit floats.
+
+## The sustain pedal
+
+With `--pedal`, a key that you release while the pedal is down stays down until the pedal comes up.
+It sounds, uses tape and drags as if your finger held it, and its "released" time is the pedal's.
+Striking it meanwhile gives its strip no time to rewind. The pedal catches a release only if it went
+down at an earlier millisecond, so if it comes up and goes down at one instant, it lets the old
+notes go, including any released just then.
+
+In a score, write `pedal` in place of a key. Pedals that overlap are one, but one that starts just
+as the pedal comes up is a new one.
+
+    0    0.5   C3 G3
+    0.1  11.9  pedal   # holds both keys until 12 s
+
+In a MIDI file the pedal is controller 64, which is down at 64 or more. It holds only the notes of
+its own track and channel. If it's never lifted, it comes up when its track ends.
+
+`stagger` plans for these longer notes. A score that it saves, and MIDI that it saves from a score,
+have just the notes, at the lengths that were played.
+
+**Your own MIDI file is saved with its pedals,** and a key can't rewind while one holds it. So when
+you save it as MIDI, releases are suggested only where their pedal is up or changing, and a chord
+that's pedalled throughout is listed as cut. To stagger such a chord, save a score, which you can
+then save as a new MIDI file.
 
 ## Back to your sequencer
 
@@ -83,17 +109,24 @@ Proved, for every input:
   linear interpolation of the samples that are on it, with silence after the last. If the tone goes
   on, as with `--strip`, its next sample is loaded along with the last, and is dropped unheard.
 - **Suggestions keep every pitch.** Each note starts and ends as written, its key is up in between
-  just for the listed releases, and no key is down where it wasn't before.
+  just for the listed releases, and no key is down where it wasn't before. With `--pedal`, this and
+  the next rule are about the notes as the pedal held them.
 - **Suggestions never release all the notes of a chord together.** Two notes that you struck within
   50 ms of each other are up at once only while a third, struck within 50 ms of both, is down. And
   wherever you held a key through an instant, some key is still held through it. The key to keep
   holding is another key, and it's down from before the release until the press. These rules on
   suggestions hold of the notes that are handed over to be saved, and of those that are replayed to
   find what's still cut.
+- **The pedal only holds keys longer.** Of the notes that were read from a score or a MIDI file,
+  each is still struck at its time and is down for at least as long, and nothing else is struck.
+  In a score, a released key stays down for exactly as long as the pedals that were read hold it.
+  For MIDI, which pedal holds a note and until when is only tested.
 - **A MIDI performance's suggestions are on its ticks.** Each listed time is the millisecond that
   the file's tempo map gives for some tick.
 - **The events to add to your song are all in the chosen tracks and channels.** Putting them among
   the file's bytes is only tested.
+- The planner releases no key at a time when it's told that a pedal would catch it. Finding those
+  times in your song is only tested, and checked on every save, as below.
 - The notes that were read are put in order with no overlap on a key, and the same keys are down.
 - Decoding a WAV file, a MIDI file or a score can't crash, and nor can finding cuts, planning
   releases or mixing a stretch of sound, unless memory runs out. The planner always finishes.
@@ -104,8 +137,8 @@ Proved, for every input:
 Checked on every save: **a MIDI file reads back, with the same options, as exactly the notes that
 `stagger` described.** So it has the same cuts, and its chosen part keeps the rules above on pitches
 and chords. It's proved that `stagger` saves no MIDI without this check. If it ever failed, the
-program would stop and write nothing. That it passes is tested on random songs, with doubled notes
-and keys that are struck twice or never released.
+program would stop and write nothing. That it passes is tested on random songs, with pedals,
+doubled notes and keys that are struck twice or never released.
 
 Checked as it runs, and tested at the extremes: that a tone's rate and size fit the fixed point, and
 that the sound fits a WAV file.
@@ -119,7 +152,8 @@ Only tested:
   miss a way to save a note.
 - That saving your song keeps every event at its tick and in its order, adds only the suggestions
   with their notes' velocities, and is an exact copy if there are none.
-- Reading files and options correctly, which includes finding the chosen notes and the tempos, the
-  order of the lists, and turning them and the revised score into text.
+- Reading files and options correctly, which includes finding the chosen notes, the pedals and the
+  tempos, the order of the lists, and turning them and the revised score into text.
+- That without `--pedal`, a pedal changes no answer.
 - That the checks of the output's path see through links, that a pipe gets just what a file would,
   and that Ctrl-C leaves no unfinished file.
