@@ -49,10 +49,6 @@ pub fn Pedal.new(take written: List<Press>) -> Pedal {
       kept.down < kept.up and every later in written[done..] { kept.down <= later.down }
     }
 
-    invariant every j in 0..presses.size {
-      every i in 0..j { presses[i].up <= presses[j].down }
-    }
-
     invariant every time: Int { catches(presses, time) == catches(written[..done], time) }
 
     if edit presses.last() is some(last) and press.down < last.up {

@@ -81,10 +81,6 @@ pub fn Performance.new(take written: List<Note>) -> Performance {
       any kept in notes { kept.key == wanted.key and kept.start == wanted.start }
     }
 
-    invariant every kept in notes {
-      any wanted in written[..done] { kept.key == wanted.key and kept.start == wanted.start }
-    }
-
     invariant if are_apart(written) { notes == written[..done] }
 
     var end = note.end

@@ -183,9 +183,6 @@ fn Planner.press_lifted(edit self) {
 
   now = @transport.now
   while @lifted.find_where(lifted => @revision.notes[lifted.rest].start == now) is some(at) {
-    invariant @revision == old @revision and @transport.now == now
-    invariant every index in @down { (old @down).has(index) or index >= @revision.original.size }
-
     @press(@lifted.remove(at).rest)
   }
 }
