@@ -108,25 +108,23 @@ Proved, for every input:
 - **No strip is played beyond either end.** What the mixer adds for a strip is exactly a faded,
   linear interpolation of the samples that are on it, with silence after the last. If the tone goes
   on, as with `--strip`, its next sample is loaded along with the last, and is dropped unheard.
-- **Suggestions keep every pitch.** Each note starts and ends as written, its key is up in between
-  just for the listed releases, and no key is down where it wasn't before. With `--pedal`, this and
-  the next rule are about the notes as the pedal held them.
-- **Suggestions never release all the notes of a chord together.** Two notes that you struck within
-  50 ms of each other are up at once only while a third, struck within 50 ms of both, is down. And
-  wherever you held a key through an instant, some key is still held through it. The key to keep
-  holding is another key, and it's down from before the release until the press. These rules on
-  suggestions hold of the notes that are handed over to be saved, and of those that are replayed to
-  find what's still cut.
-- **The pedal only holds keys longer.** Of the notes that were read from a score or a MIDI file,
-  each is still struck at its time and is down for at least as long, and nothing else is struck.
-  In a score, a released key stays down for exactly as long as the pedals that were read hold it.
-  For MIDI, which pedal holds a note and until when is only tested.
-- **A MIDI performance's suggestions are on its ticks.** Each listed time is the millisecond that
-  the file's tempo map gives for some tick.
+- **Suggestions keep every pitch.** Each note starts and ends as you played it, its key is up in
+  between just for the listed releases, and no key is down where it wasn't before. With `--pedal`,
+  a note ends when the pedal lets it go.
+- **Suggestions never release all the notes of a chord together.** If you struck two notes within
+  50 ms of each other, suggestions have both up at once only while a third, struck within 50 ms of
+  both, is down. Whenever you were holding a key, some key is still held. The key to keep holding is
+  another key, and it's down from before the release until the press. These two rules hold of the
+  notes that go to be saved, and of those that are replayed to find what's still cut.
+- **The pedal only holds keys longer.** Each note that was read is still struck at its time and is
+  down for at least as long, and nothing else is struck. In a score, a released key stays down for
+  exactly as long as the pedal holds it. For MIDI, which pedal holds a note, and until when, is only
+  tested.
+- **Suggestions fall on a MIDI file's ticks, and if it's saved with its pedals, release no key that
+  a pedal would catch.** The proved part is that the planner keeps to the ticks and the pedal times
+  that it's given. Giving it those of your file is only tested.
 - **The events to add to your song are all in the chosen tracks and channels.** Putting them among
   the file's bytes is only tested.
-- The planner releases no key at a time when it's told that a pedal would catch it. Finding those
-  times in your song is only tested, and checked on every save, as below.
 - The notes that were read are put in order with no overlap on a key, and the same keys are down.
 - Decoding a WAV file, a MIDI file or a score can't crash, and nor can finding cuts, planning
   releases or mixing a stretch of sound, unless memory runs out. The planner always finishes.
@@ -134,11 +132,13 @@ Proved, for every input:
   is a pipe or isn't in the folder of tones. That doesn't cover another program that moves files in
   the meantime.
 
-Checked on every save: **a MIDI file reads back, with the same options, as exactly the notes that
-`stagger` described.** So it has the same cuts, and its chosen part keeps the rules above on pitches
-and chords. It's proved that `stagger` saves no MIDI without this check. If it ever failed, the
-program would stop and write nothing. That it passes is tested on random songs, with pedals,
-doubled notes and keys that are struck twice or never released.
+Checked on every save: **tapestrip reads a saved MIDI file back, with the same options, as exactly
+the notes that `stagger` described.** So it has the same cuts, and its chosen part keeps the rules
+above on pitches and chords. It's proved that `stagger` saves no MIDI without this check. If it ever
+failed, the program would stop and write nothing. That it passes is tested on random songs, with
+pedals, doubled notes and keys that are struck twice or never released. Another player may differ:
+a release can come just after the pedal goes down, at the same tick, and that player's pedal may
+catch it.
 
 Checked as it runs, and tested at the extremes: that a tone's rate and size fit the fixed point, and
 that the sound fits a WAV file.
