@@ -1,8 +1,7 @@
 # Notes
 
 ## Open questions
-- **Should a chord that I pedal be staggered in my saved MIDI file?** Only where its pedal is up. My pedals are copied, so they'd catch an added release, and the file wouldn't play as described, which rule 8 forbids. So when `stagger --pedal` saves my MIDI file as MIDI, it suggests no release that the pedal would catch, and lists the cuts that remain. A chord that's pedalled throughout stays cut. With no output, or a score as the output, it plans freely, so its suggestions can differ. The alternative is to take my pedals out and lengthen the notes, which rule 9 forbids.
-- **Is a bad `pedal` line refused without `--pedal`?** Yes. It's ignored only once its start and length have been checked.
+None.
 
 ## Rules that must always hold
 1. No strip is read beyond either end.
@@ -30,6 +29,9 @@
 - A performance lasts at most 12 hours, and a tone's sample rate is from 1,000 to 1,000,000 Hz.
 - A release that would bring back a strike that I never released is moved or left out. If a doubling note ended while its key was lifted, my own note-off would be taken for the release of that earlier strike. So no suggestion has the key up as such a note ends, and any cut is listed.
 - Ticks are too coarse for a release when no two of them, at least `--pace` apart, fit inside the note while another key sounds. Otherwise the key is up for at least a tick, however long that is, and even if it loses more sound than the cut would have.
+- A chord that I pedal is staggered in my saved MIDI file only where its pedal is up. My pedals are copied, so when `stagger --pedal` saves my MIDI file as MIDI, it suggests no release that the pedal would catch, and lists the cuts that remain. A chord that's pedalled throughout stays cut. With no output, or a score as the output, it plans freely, so its suggestions can differ.
+- One key may take the whole of a short pedal change, and leave another of its chord cut.
+- A bad `pedal` line is refused even without `--pedal`. It's ignored only once its start and length have been checked.
 
 ### The keyboard and its files
 - Keys move on whole milliseconds. A strip has run out when it has less than a millisecond of tape left.

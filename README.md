@@ -84,6 +84,9 @@ you save it as MIDI, releases are suggested only where their pedal is up or chan
 that's pedalled throughout is listed as cut. To stagger such a chord, save a score, which you can
 then save as a new MIDI file.
 
+**Releases that are listed without saving your song as MIDI need the pedal up.** They're planned as
+if your fingers held every key, so lift the pedal for each one, or it will catch the key.
+
 ## Back to your sequencer
 
     tmp/tapestrip stagger song.mid tmp/tones --track 2,3 -o song2.mid
