@@ -4,7 +4,9 @@ import server/scenarios {
 }
 import ./keys
 import ./performance { Note, seconds }
-import ./sketches { Stroke, is_down, midi_file, notes_of, wav_file }
+import ./sketches {
+  Stroke, is_down, midi_file, notes_of, pedal_held, struck, timed_track, wav_file,
+}
 import ./wav
 
 // Each key of a C major triad has a steady tone that lasts one second.
@@ -562,5 +564,41 @@ test "a song is staggered ahead of its pedal, which is copied" with scenarios {
         + "1e 803c00  00 4000  78 b04000",
     ])
     expect run_command("cuts new.mid {options}").stdout == "No notes cut short.\n"
+  })
+}
+
+// Like the highest of the example tones, it gives whole strips up to D5, and C8 has 1.187 s.
+fn write_long_tone() { write_file("long/C5.wav", wav_file(1000, [20_000; 9500])) }
+
+// Saves a song as new.mid, and expects it to have no cut. Returns the rows of its suggestions. At
+// 500 ticks a beat, a tick is a millisecond.
+fn save_uncut(events: [(Int, Text)], options: Str, ticks_per_beat: u16 = 500) -> List<Text> {
+  write_long_tone()
+  write_file("song.mid", midi_file([timed_track(events)], ticks_per_beat))
+  printed = run_command("stagger song.mid long -o new.mid {options}").stdout
+  (suggestions, still_cut) = printed.cut_text("\n\n")
+  expect still_cut == "No notes cut short.\n"
+  expect run_command("cuts new.mid long {options}").stdout == "No notes cut short.\n"
+  suggestions.lines()[2..].map(row => "{row}")
+}
+
+test "a long note is released ahead of a pedal that falls on the beat, or in a rest"
+    with scenarios {
+  (rest, wanted) = each((0, "C3     5.764        5.999  E4"), (50, "C3     5.714        5.949  E4"))
+  with_tool(() => {
+    tune = struck(64, 0, 6000 - rest) + struck(67, 6000 + rest, 12_000)
+    expect save_uncut(struck(48, 0, 12_000) + tune + pedal_held(6000, 12_000), "--pedal")
+      == [wanted]
+  })
+}
+
+test "a long note goes on under chords that are pedalled as they're struck" with scenarios {
+  with_tool(() => {
+    bars = List.filled_by(12, bar => {
+      at = 2000 * bar
+      struck(64, at, at + 1900) + struck(67, at, at + 1900) + pedal_held(at, at + 1000)
+    })
+
+    _ = save_uncut(struck(36, 0, 24_000) + bars.join([]), "--pedal")
   })
 }

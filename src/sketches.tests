@@ -58,3 +58,22 @@ pub fn midi_file(tracks: [Str], ticks_per_beat: u16 = 100) -> List<u8> {
 
   file
 }
+
+// A track of messages in hex, each with its tick. Those that share a tick keep their order.
+pub fn timed_track(events: [(Int, Text)]) -> Text {
+  var track = "", now = 0
+  for (tick, message) in events.sorted_by(((at, _)) => at) {
+    wait = tick - now
+    if wait >= 0x80 { track.add((0x80 + wait / 0x80).hex(2)) }
+    track.add("{(wait % 0x80).hex(2)} {message} ")
+    now = tick
+  }
+
+  track
+}
+
+pub fn struck(key: Int, start: Int, end: Int) -> List<(Int, Text)> {
+  [(start, "90{key.hex(2)}40"), (end, "80{key.hex(2)}00")]
+}
+
+pub fn pedal_held(down: Int, up: Int) -> List<(Int, Text)> { [(down, "b0407f"), (up, "b04000")] }
