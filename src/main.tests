@@ -602,3 +602,34 @@ test "a long note goes on under chords that are pedalled as they're struck" with
     _ = save_uncut(struck(36, 0, 24_000) + bars.join([]), "--pedal")
   })
 }
+
+test "a short note doesn't take the release of the long note under it" with scenarios {
+  (notes, options, row) = each(
+    ("0 14 C3\n0 7 E3\n7.8 0.1 G3\n", "", "C3     6.646        6.999  E3"),
+    ("0 7 C3\n0 1.5 E3\n1.5 2 F3\n3.6 0.08 G3\n", "--strip 4", "C3     3.322        3.499  F3"),
+  )
+
+  with_tool(() => {
+    write_high_tone()
+    write_file("drone.txt", notes)
+    stdout = """
+      1 release suggested:
+      key  release  press again  keep holding
+      {row}
+
+      No notes cut short.
+
+      """
+    expect run_command("stagger drone.txt high {options}") == CommandResult { stdout }
+  })
+}
+
+test "notes that are too short for a release on the ticks don't cost a long note its own"
+    with scenarios {
+  // A second is 192 ticks.
+  staccato = List.filled_by(48, at => struck(67, 1152 + 24 * at, 1163 + 24 * at)).join([])
+  tune = each(struck(64, 0, 1344) + struck(67, 1440, 1451), struck(64, 0, 1152) + staccato)
+  with_tool(() => {
+    _ = save_uncut(struck(48, 0, 2304) + tune, "", ticks_per_beat: 96)
+  })
+}

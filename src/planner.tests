@@ -55,6 +55,13 @@ test "a drone goes on under a tune, whether that's joined up or detached" {
   expect cuts_left(tune + [note(48, 0, 40_000)]) == 0
 }
 
+test "a drone that needs two lifts doesn't spend one on a short note before a rest" {
+  tune: List<Note> = [note(64, 0, 7000), note(65, 13_000, 14_000)]
+  notes = tune + [note(48, 0, 20_000)]
+  expect lifts_for(notes + [note(67, 7500, 7500 + each(60, 150, 300))]) == lifts_for(notes)
+  expect cuts_left(notes) == 0
+}
+
 test "a chord goes on for as long as it's held" {
   machine = uniform(8000, drag: each(0, 20), spring: each(2, 16))
   expect cuts_left(chord(each(2, 3, 10), 0, each(8001, 8200, 16_500, 60_000)), machine) == 0
