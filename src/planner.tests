@@ -1,4 +1,5 @@
 import random
+import ./mechanism { Spring }
 import ./model
 import ./pedal { Pedal, Press }
 import ./performance { Note }
@@ -285,4 +286,87 @@ test "a chord is saved at the very end of the longest performance" {
 
 test "a pace that's as long as the longest performance leaves no time to lift a key" {
   expect stagger(Performance(chord(3, 0, max_millis)), uniform(8000), max_millis).lifts == []
+}
+
+// A long note on key 48, under a tune whose notes all have tape enough.
+data Accompanied {
+  drone: Note,
+  others: List<Note>,
+  strip: Millis,
+  spring: Spring,
+  pace: Pace,
+  tick: u32,  // In microseconds.
+  pedals: List<(Millis, Millis)>,
+  barriers: List<Millis>,
+}
+
+fn accompanied_drone(edit rng: random.Rng) -> Accompanied {
+  strip = 20 + rng.below(60)
+  start = rng.below(70)
+  drone = note(48, start, start + strip + 1 + rng.below(strip + 20))
+
+  // On a coarse beat, notes and pedals often move together.
+  beat = [1, 1, 5][rng.below(3)]
+  var others = List<Note>(), pedals = List<(Millis, Millis)>()
+  for key in 60..60 + rng.below(9) {
+    at = rng.below(drone.end / beat) * beat
+    others.push(note(key, at, at + (1 + rng.below([6, strip][rng.below(2)] / beat)) * beat))
+  }
+
+  for _ in 0..rng.below(4) {
+    at = rng.below(drone.end / beat) * beat
+    pedals.push((at, at + (1 + rng.below(drone.end / beat)) * beat))
+  }
+
+  // The drone's key may soon be wanted again.
+  if rng.below(3) == 0 {
+    others.push(note(48, drone.end, drone.end + 1 + rng.below(strip)))
+  }
+
+  Accompanied {
+    drone,
+    others,
+    strip,
+    spring: [1, 2, 16][rng.below(3)],
+    pace: 1 + rng.below(4),
+    tick: [u32(1000), 1000, 2500, 5208][rng.below(4)],
+    pedals,
+    barriers: List.filled_by(rng.below(3), _ => Millis(rng.below(drone.end))).sorted(),
+  }
+}
+
+// Tries every pair of ticks. This shares nothing with the planner.
+fn Accompanied.is_saved_by_one_release(self) -> Bool {
+  ticks = List
+    .filled_by(@drone.end, count => (count * @tick + 500) / 1000)
+    .filter(time => @drone.start + @pace <= time <= @drone.end - @pace)
+  ticks.any(release => {
+    used = release - @drone.start
+    used <= @strip and not @pedals.any(((down, up)) => down < release < up) and ticks.any(press => {
+      press - release >= @pace
+        and @strip - max(used - (press - release) * @spring, 0) >= @drone.end - press
+        and @others.any(held => held.start < release and press < held.end)
+        and not @barriers.any(at => release < at <= press)
+    })
+  })
+}
+
+test "a lone long note is saved whenever one allowed release would save it" (seed: u64) {
+  set_time_limit(120s)
+  var rng = random.new(seed)
+  for _ in 0..40 {
+    piece = accompanied_drone(edit rng)
+    if not piece.is_saved_by_one_release() { continue }
+
+    grid = Grid {
+      tempo_map: steady(1, piece.tick).tempo_map,
+      barriers: piece.barriers.map(at => (piece.drone.key, at)),
+      pedals: pedalled(piece.pedals).pedals,
+    }
+
+    machine = uniform(piece.strip, drag: [0, 20, 2000][rng.below(3)], spring: piece.spring)
+    suggested = stagger(Performance(piece.others + [piece.drone]), machine, piece.pace, grid)
+    cuts = playback.find_cuts(suggested.performance(), machine)
+    expect cuts.all(cut => cut.note.key == 48 and cut.at >= piece.drone.end)
+  }
 }
