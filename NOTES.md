@@ -16,6 +16,7 @@ None.
 10. In the saved file, the chosen part alone keeps every pitch, and never has all of a held chord released together.
 11. The pedal only holds keys longer. It never drops, moves or shortens a note, or sounds a key that I didn't strike.
 12. Without `--pedal`, a pedal changes no answer.
+13. A lone long note, under a tune that has tape enough, is saved whenever one allowed release would save it at full speed.
 
 ## Other rules
 ### Settled by the owner
@@ -46,6 +47,8 @@ None.
 - MIDI velocities, controllers other than the sustain pedal and the drum channel are ignored, and the chosen channels share one keyboard. A note lasts at least 1 ms, and one that isn't released in its own track ends at that track's next strike of its key, or with the track.
 - The key to keep holding has to sound through the whole gap. It can be a note of the tune, unless another key of the same chord is already up. Several keys may be up at once, if there isn't time to take turns.
 - If no note is cut, nothing is suggested. Otherwise releases are planned for a shaft at full speed, so a note that only lasts thanks to drag may get one.
+- A note that's the only one short of tape gets the last release that saves it. If none does, it gets the last of those that win back the most quarters of a strip.
+- To save such a note, its key may stay up after its tape is home, even for seconds, as ahead of a pedal that's down until the note ends.
 - A note with enough tape may get a release, to leave some for a note that follows too soon on the same key.
 
 ### Choosing a part, and saving MIDI

@@ -9,7 +9,10 @@
 //
 // Keys move only on the grid, so a deadline is rounded down to it, and a wait is rounded up. A
 // key isn't lifted while a pedal would catch it, so its turn comes before that press, or after it.
+//
+// A note that's the only one short of tape looks further, for the lift that wins most (drone.stet).
 
+import ./drone { Drone }
 import ./grid { Grid }
 import ./keys { Pitch, key_count }
 import ./lookahead { Company }
@@ -200,7 +203,8 @@ fn Planner.lift_if_due(edit self) -> Int {
   if next_chance > now { return next_chance }
 
   proof pigeonhole_in_range(@down, index => @revision.notes[index].key, 0, key_count)
-  needs = @down.filter_map(index => @need(index)).sorted_by(need => need.latest)
+  best_release = @drone()?.best_release()
+  needs = @down.filter_map(index => @need(index, best_release)).sorted_by(need => need.latest)
   prove every need in needs {
     @down.has(need.note) and need.earliest > @revision.notes[need.note].start
   }
@@ -266,7 +270,28 @@ fn Planner.make_room_for(edit self, waiting: [Need]) {
   }
 }
 
-fn Planner.need(self, index: Size) -> Need? {
+// A lifted key doesn't count as company, so there's no drone while one is up.
+fn Planner.drone(self) -> Drone? {
+  [index] = @down.filter(held => @shortfall(held) > 0) else return none
+  if not @lifted.is_empty() { return none }
+
+  note = @revision.notes[index]
+  strip = @transport.voices[note.key].strip
+  Drone {
+    note,
+    reserve: @reserved[note.key],
+    strip_length: strip.length / tape_per_milli,
+    runs_out: @transport.now + strip.time_left(),
+    earliest: max(@transport.now, note.start + @pace),
+    pace: @pace,
+    spring: @transport.spring,
+    grid: @grid,
+    company: @company,
+  }
+}
+
+// A note is lifted by the time that it runs out, or if it's a drone, by its best release.
+fn Planner.need(self, index: Size, best_release: Millis?) -> Need? {
   proved require @down.has(index)
   claim never panics
   claim if result is some(need) {
@@ -283,15 +308,15 @@ fn Planner.need(self, index: Size) -> Need? {
   if earliest + @pace > last_press { return none }
 
   // The key has to be back down before the last of the others comes up, if there's time for that.
-  runs_out = now + strip.time_left()
-  alone_at = @company.lasts_until(note.key, min(runs_out, last_press - @pace))
+  lift_by = if best_release is some(best) { Int(best) } else { now + strip.time_left() }
+  alone_at = @company.lasts_until(note.key, min(lift_by, last_press - @pace))
   in_company = @grid.at_or_before(alone_at - 1)
   back_by = if earliest + @pace <= in_company { min(in_company, last_press) } else { last_press }
 
   // A lift that ends at `back_by` also keeps the tape from being played in the meantime.
   used = strip.position.ceil_div(tape_per_milli)
   until_home = (used + back_by - now).ceil_div(@transport.spring + 1)
-  due = @grid.at_or_before(min(runs_out, back_by - @gap(index, until_home)))
+  due = @grid.at_or_before(min(lift_by, back_by - @gap(index, until_home)))
   latest = @clear_of_pedal(index, due)
   if latest + @pace > last_press { return none }
 
@@ -340,7 +365,7 @@ fn Planner.gap(self, index: Size, until_home: Int) -> Int {
 }
 
 // Returns false if the key is another's anchor, it has none that can sound through the shortest
-// lift, or a pedal or a barrier is in the way.
+// lift, a pedal or a barrier is in the way, or it's a drone that has to wait for a better chance.
 fn Planner.try_lift(edit self, need: Need) -> Bool {
   proved require @down.has(need.note) and @revision.notes[need.note].start < @transport.now
   proved require @is_settled(), @grid.has(@transport.now)
@@ -365,7 +390,7 @@ fn Planner.try_lift(edit self, need: Need) -> Bool {
   true
 }
 
-// When to press a key again if it's lifted now, or none if there's no room for the shortest lift.
+// When to press a key again if it's lifted now, or none if it can't be.
 fn Planner.press_time(self, lifting: Size, anchor: Size) -> Millis? {
   proved require @down.has(lifting), @down.has(anchor)
   claim never panics
@@ -381,7 +406,9 @@ fn Planner.press_time(self, lifting: Size, anchor: Size) -> Millis? {
   too_late = min(@sounds_until(anchor), @grid.next_barrier(note.key, now) else note.end)
   last_press = @grid.at_or_before(min(too_late - 1, note.end - @pace))
   press = min(@grid.at_or_after(now + gap), last_press)
-  if press < now + @pace { none } else { press }
+  if press < now + @pace { return none }
+
+  if @drone() is some(lone) { lone.press_time(now, press, last_press) } else { press }
 }
 
 // Releases a note's key now, until `press`.
@@ -414,7 +441,9 @@ fn Planner.best_anchor(self, others: [Size], lifting: Size) -> Size? {
 
   // A key of its chord that has just come back can take over, but only from the next millisecond.
   is_handing_over = @down.any(index => {
-    @revision.notes[index].start == @transport.now and @revision.are_in_one_chord(index, lifting)
+    @revision.notes[index].start == @transport.now
+      and @revision.sources[index] != index
+      and @revision.are_in_one_chord(index, lifting)
   })
 
   if is_handing_over and chord.is_empty() { return none }

@@ -171,6 +171,26 @@ test "an early lift is made if it lets a chord outlast the pedal" {
   expect playback.find_cuts(suggested.performance(), uniform(8000)) == []
 }
 
+test "a drone stays up after its tape is home, if nothing shorter would save it" {
+  played = Performance([note(48, 0, 14_000), note(64, 0, 7000)])
+  expect stagger(played, uniform(8000), 50, pedalled([(5000, 14_000)])).lifts
+    == [Lift { key: 48, release: 5000, press: 6000, anchor: 64 }]
+}
+
+test "a drone stays up only long enough to reach its next lift" {
+  played = Performance([note(48, 0, 12_000), note(64, 0, 7000), note(67, 8500, 12_000)])
+  expect stagger(played, uniform(8000), 50, pedalled([(300, 9000)])).lifts == [
+    Lift { key: 48, release: 300, press: 1000, anchor: 64 },
+    Lift { key: 48, release: 9000, press: 9177, anchor: 67 },
+  ]
+}
+
+test "a drone can be lifted just as a late note of its own chord is struck" {
+  played = Performance([note(64, 0, 5000), note(48, 1000, 9100), note(55, 1050, 2000)])
+  expect stagger(played, uniform(8000), 50, pedalled([(1050, 9100)])).lifts
+    == [Lift { key: 48, release: 1050, press: 1100, anchor: 64 }]
+}
+
 test "a chord goes on through changes of pedal, and is lifted only at them" {
   up_for = each(0, 100, 600)
   grid = pedalled(List.filled_by(30, bar => (2000 * bar + up_for, 2000 * bar + 2000)))
