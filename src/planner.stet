@@ -38,6 +38,7 @@ type Planner {
   reserved: [Millis; key_count] = [0; key_count],  // The tape that each key's note should end with.
   next_release: Int = 0,  // No key is lifted before this.
   turn_ends: Int = 0,  // Before this, a key is lifted only if it can't wait.
+  waiting: Wait? = none,
 }
   // The keys that are down on the transport are those of the notes in `down`.
   claim @down.all_distinct(index => index)
@@ -88,6 +89,9 @@ data Lifted { rest: Size, anchor: Size }
 
 // A note that needs to be lifted. `turn` is how long the next lift should wait for it.
 data Need { note: Size, key: Pitch, earliest: Millis, latest: Deadline, turn: Pace }
+
+// A drone whose lift isn't due yet. Its search can be long, so it isn't repeated at every event.
+data Wait { drone: Size, until: Int }
 
 // A deadline may have passed before the performance began.
 type Deadline = Int where -max_millis <= it <= max_millis
@@ -202,15 +206,19 @@ fn Planner.lift_if_due(edit self) -> Int {
   next_chance = @grid.at_or_after(now)
   if next_chance > now { return next_chance }
 
+  lone = @find_drone()
+  if @waiting is some(wait) and wait.drone == lone and wait.until > now { return wait.until }
+
   proof pigeonhole_in_range(@down, index => @revision.notes[index].key, 0, key_count)
-  best_release = @drone()?.best_release()
+  best_release = if lone is some(index) { @drone(index).best_release() } else { none }
   needs = @down.filter_map(index => @need(index, best_release)).sorted_by(need => need.latest)
   prove every need in needs {
     @down.has(need.note) and need.earliest > @revision.notes[need.note].start
   }
 
+  times = @turn_times(needs)
   var look_again = max_millis
-  for at, due in @turn_times(needs) {
+  for at, due in times {
     invariant identical(self, old self) and look_again > now
 
     if due > now {
@@ -223,6 +231,10 @@ fn Planner.lift_if_due(edit self) -> Int {
     } else if @grid.next_barrier(needs[at].key, now) is some(barrier) {
       look_again = min(look_again, barrier)
     }
+  }
+
+  if lone is some(index) {
+    @waiting = Wait { drone: index, until: times.first() else max_millis }
   }
 
   // A key that has just gone down can be an anchor from the next millisecond.
@@ -271,10 +283,14 @@ fn Planner.make_room_for(edit self, waiting: [Need]) {
 }
 
 // A lifted key doesn't count as company, so there's no drone while one is up.
-fn Planner.drone(self) -> Drone? {
-  [index] = @down.filter(held => @shortfall(held) > 0) else return none
+fn Planner.find_drone(self) -> Size? {
   if not @lifted.is_empty() { return none }
 
+  at = try @down.find_where(index => @shortfall(index) > 0)
+  if @down[at + 1..].any(index => @shortfall(index) > 0) { none } else { @down[at] }
+}
+
+fn Planner.drone(self, index: Size) -> Drone {
   note = @revision.notes[index]
   strip = @transport.voices[note.key].strip
   Drone {
@@ -408,7 +424,7 @@ fn Planner.press_time(self, lifting: Size, anchor: Size) -> Millis? {
   press = min(@grid.at_or_after(now + gap), last_press)
   if press < now + @pace { return none }
 
-  if @drone() is some(lone) { lone.press_time(now, press, last_press) } else { press }
+  if @find_drone() == lifting { @drone(lifting).press_time(now, press, last_press) } else { press }
 }
 
 // Releases a note's key now, until `press`.
