@@ -633,3 +633,82 @@ test "notes that are too short for a release on the ticks don't cost a long note
     _ = save_uncut(struck(48, 0, 2304) + tune, "", ticks_per_beat: 96)
   })
 }
+
+test "a chord that has run out is staggered with a silent key held" with scenarios {
+  with_tool(() => {
+    write_high_tone()
+    write_file("spent.txt", "0 1 C3 G3\n1 1 C3 G3\n2 1.5 C3\n2 1.2 G3\n")
+    keyboard = "high --strip 2 --drag 0"
+    suggestions = """
+      1 release suggested:
+      key  release  press again  keep holding
+      C3     2.500        3.000  G3
+
+      """
+    cuts = """
+      2 notes cut short:
+      key  pressed  runs out  released   lost
+      C3     2.000     2.000     2.500  0.500
+      G3     2.000     2.000     3.200  1.200
+
+      """
+    expect run_command("stagger spent.txt {keyboard} --pace 0.5 -o out.mid")
+      == CommandResult { stdout: "{suggestions}\n{cuts}" }
+    expect run_command("cuts out.mid {keyboard}") == CommandResult { stdout: cuts }
+  })
+}
+
+test "a note that has run out gets no release unless another key is down through the gap"
+    with scenarios {
+  (notes, heading, other_row) = each(
+    ("0 1 C3\n1 1 C3\n2 6 C3\n", "1 note", ""),
+    (
+      "0 1 C3 G3\n1 1 C3 G3\n2 6 C3\n2 0.9 G3\n",
+      "2 notes",
+      "G3     2.000     2.000     2.900  0.900\n",
+    ),
+  )
+
+  with_tool(() => {
+    write_high_tone()
+    write_file("spent.txt", notes)
+    stdout = """
+      No releases to suggest.
+
+      {heading} cut short:
+      key  pressed  runs out  released   lost
+      C3     2.000     2.000     8.000  6.000
+      {other_row}
+      """
+    expect run_command("stagger spent.txt high --strip 2 --drag 0 --pace 0.5")
+      == CommandResult { stdout }
+  })
+}
+
+// For each cut that's left by staggering a score, when its note is released and how much it loses.
+fn losses_in(notes: Str, options: Str = "") -> List<(Int, Int)> {
+  write_long_tone()
+  write_file("piece.txt", notes)
+  still_cut = run_command("stagger piece.txt long {options}").stdout.cut_text("\n\n").1
+    else panic("it has both lists")
+  still_cut.lines().filter(row => row.contains(".") and not row.ends_with(".")).map(row => {
+    words = row.words().list()
+    (millis_in(words[3]), millis_in(words[4]))
+  })
+}
+
+test "a chord that was worn out by repeats sounds again, and goes on" with scenarios {
+  with_tool(() => {
+    repeats = List.filled_by(72, at => "{seconds(125 * at)} 0.125 C3 G3\n").join("")
+    late = losses_in(repeats + "9 12 C3 G3\n").filter(((released, _)) => released > 9000)
+
+    // Each is back half a second after its release.
+    expect late == [(9050, 50), (9551, 551)]
+  })
+}
+
+test "a chord that runs out at a slow pace isn't silent for long" with scenarios {
+  with_tool(() => {
+    expect losses_in("0 30 C3 C8", "--pace 0.6").all(((_, lost)) => lost <= 2000)
+  })
+}
