@@ -247,6 +247,30 @@ test "suggestions keep the music, and can be played" (
   expect revised.all(part => part.end - part.start >= pace or played.notes.has(part))
 }
 
+test "held keys aren't all left silent when one of them could be released" (
+  strokes: List<Stroke>,
+  build: Build,
+  pace: QuickPace,
+  tick: TickMicros,
+) {
+  played = performance_of(strokes)
+  machine = machine_of(build)
+  suggested = stagger(played, machine, pace, steady(1, u32(tick)))
+  heard = Set.of(model.run(suggested.notes, machine).readings.map(reading => reading.time))
+  ticks = List.filled_by(500, count => (count * tick + 500) / 1000)
+  for now in ticks.filter(time => time < 140 and not heard.has(time)) {
+    if suggested.lifts.any(lift => lift.release <= now <= lift.press) { continue }
+
+    press = ticks.first_where(time => time >= now + pace) else panic("the ticks outlast the notes")
+    held = played.notes.filter(part => part.start < now and press < part.end)
+    expect held.size < 2 or not held.any(part => {
+      part.start + pace <= now
+        and press + pace <= part.end
+        and not suggested.lifts.any(lift => lift.key == part.key and now - pace < lift.press <= now)
+    })
+  }
+}
+
 test "without drag, suggestions never cut a note that had enough tape" (
   strokes: List<Stroke>,
   build: Build,
