@@ -22,14 +22,15 @@ None.
 ### Settled by the owner
 - A strip is as long as its tone, up to `--strip`. A short tone isn't looped or padded, so a note that outlasts it counts as cut short.
 - A held chord is both all the keys that are down, and the notes among them that were struck within 50 ms of each other. Neither is ever all up. So a chord that's rolled more slowly isn't told apart from a tune above it.
-- One long note gets no suggestion until another key can sound through the gap, since releasing it would release everything that's held.
+- One long note gets no suggestion until another key can be kept down through the gap, since releasing it would release everything that's held.
+- When every key that's down has run out, and only then, a silent one may be the key to keep holding. Another is released as soon as the pace and the other rules allow. The kept key is still down through the whole gap, and the silence before the release is listed as a cut.
 - A strip that has run out doesn't slow the shaft. It waits silently at its end until its key is released.
 - A suggestion may cost another note its end. Releasing keys speeds up the shaft, which can cut a note that only lasted thanks to drag, if that note gets no release of its own. It's then listed.
 - A chord is staggered for the sake of a lone note that follows it only as far as leaving it a quarter of a strip. So with `0 8 C3 E3` and `8 6 C3`, the second C3 loses 4 s.
 - Tones aren't filtered when they're moved up. Interpolation is linear, so a 10 kHz partial that's moved up two octaves is heard at 8 kHz.
 - A performance lasts at most 12 hours, and a tone's sample rate is from 1,000 to 1,000,000 Hz.
 - A release that would bring back a strike that I never released is moved or left out. If a doubling note ended while its key was lifted, my own note-off would be taken for the release of that earlier strike. So no suggestion has the key up as such a note ends, and any cut is listed.
-- Ticks are too coarse for a release when no two of them, at least `--pace` apart, fit inside the note while another key sounds. Otherwise the key is up for at least a tick, however long that is, and even if it loses more sound than the cut would have.
+- Ticks are too coarse for a release when no two of them, at least `--pace` apart, fit inside the note while another key can be kept down. Otherwise the key is up for at least a tick, however long that is, and even if it loses more sound than the cut would have.
 - A chord that I pedal is staggered in my saved MIDI file only where its pedal is up. My pedals are copied, so when `stagger --pedal` saves my MIDI file as MIDI, it suggests no release that the pedal would catch, and lists the cuts that remain. A chord that's pedalled throughout stays cut. With no output, or a score as the output, it plans freely, so its suggestions can differ.
 - One key may take the whole of a short pedal change, and leave another of its chord cut.
 - A bad `pedal` line is refused even without `--pedal`. It's ignored only once its start and length have been checked.
@@ -45,7 +46,7 @@ None.
 - `render` prints its report on standard error. So does `stagger`, if its output goes to the same file or pipe as standard output.
 - An output file is written whole or not at all. Ctrl-C leaves nothing behind, but a kill or a power cut may leave a hidden file beside it, until it's next written.
 - MIDI velocities, controllers other than the sustain pedal and the drum channel are ignored, and the chosen channels share one keyboard. A note lasts at least 1 ms, and one that isn't released in its own track ends at that track's next strike of its key, or with the track.
-- The key to keep holding has to sound through the whole gap. It can be a note of the tune, unless another key of the same chord is already up. Several keys may be up at once, if there isn't time to take turns.
+- The key to keep holding has to sound through the whole gap, unless every key that's down has run out. It can be a note of the tune, unless another key of the same chord is already up. Several keys may be up at once, if there isn't time to take turns.
 - If no note is cut, nothing is suggested. Otherwise releases are planned for a shaft at full speed, so a note that only lasts thanks to drag may get one.
 - A note that's the only one short of tape gets the last release that saves it. If none does, it gets the last of those that win back the most quarters of a strip.
 - To save such a note, its key may stay up after its tape is home, even for seconds, as ahead of a pedal that's down until the note ends.

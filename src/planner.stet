@@ -84,7 +84,7 @@ type Planner {
   // No key is released under a pedal.
   claim every lift in @revision.lifts { not @grid.is_caught(lift.key, lift.release) }
 
-// A key that's up: the note that it will come back with, and the one that sounds until then.
+// A key that's up: the note that it will come back with, and the one that's held until then.
 data Lifted { rest: Size, anchor: Size }
 
 // A note that needs to be lifted. `turn` is how long the next lift should wait for it.
@@ -380,7 +380,7 @@ fn Planner.gap(self, index: Size, until_home: Int) -> Int {
   max(min(until_enough, until_home), @pace)
 }
 
-// Returns false if the key is another's anchor, it has none that can sound through the shortest
+// Returns false if the key is another's anchor, it has none that lasts through the shortest
 // lift, a pedal or a barrier is in the way, or it's a drone that has to wait for a better chance.
 fn Planner.try_lift(edit self, need: Need) -> Bool {
   proved require @down.has(need.note) and @revision.notes[need.note].start < @transport.now
@@ -419,7 +419,7 @@ fn Planner.press_time(self, lifting: Size, anchor: Size) -> Millis? {
   note = @revision.notes[lifting]
   position = @transport.voices[note.key].strip.position
   gap = @gap(lifting, position.ceil_div(tape_per_milli * @transport.spring))
-  too_late = min(@sounds_until(anchor), @grid.next_barrier(note.key, now) else note.end)
+  too_late = min(@anchors_until(anchor), @grid.next_barrier(note.key, now) else note.end)
   last_press = @grid.at_or_before(min(too_late - 1, note.end - @pace))
   press = min(@grid.at_or_after(now + gap), last_press)
   if press < now + @pace { return none }
@@ -465,11 +465,11 @@ fn Planner.best_anchor(self, others: [Size], lifting: Size) -> Size? {
   if is_handing_over and chord.is_empty() { return none }
 
   // If more of its chord will need lifts, the key has to be back before they've all run out.
-  keeps_to_chord =
-    chord.any(index => @shortfall(index) > 0 and @sounds_until(index) > @transport.now + @pace)
+  first_press = @grid.at_or_after(@transport.now + @pace)
+  keeps_to_chord = chord.any(index => @shortfall(index) > 0 and @anchors_until(index) > first_press)
 
   others.max_by(index => {
-    (keeps_to_chord and @revision.are_in_one_chord(index, lifting), @sounds_until(index))
+    (keeps_to_chord and @revision.are_in_one_chord(index, lifting), @anchors_until(index))
   })
 }
 
@@ -483,7 +483,10 @@ fn Planner.can_anchor(self, anchor: Size, lifting: Size) -> Bool {
     and @lifted.all(lifted => @revision.covers(anchor, lifting, lifted.rest))
 }
 
-fn Planner.sounds_until(self, index: Size) -> Int {
+// An anchor has to sound, unless every key that's down has run out.
+fn Planner.anchors_until(self, index: Size) -> Int {
   note = @revision.notes[index]
+  if @transport.is_silent() { return note.end }
+
   min(note.end, @transport.now + @transport.voices[note.key].strip.time_left())
 }

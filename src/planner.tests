@@ -238,10 +238,18 @@ test "suggestions keep the music, and can be played" (
       }
     }
 
-    // The anchor isn't merely down: it's heard until the lifted key is back.
-    expect readings.count(
-      heard => heard.key == lift.anchor and lift.release <= heard.time < lift.press
-    ) == lift.press - lift.release
+    // The anchor is heard until the lifted key is back, unless every key that was down had run out.
+    had_tape = readings.any(heard => {
+      heard.time == lift.release
+        or (heard.time == lift.release - 1
+          and heard.key == lift.key
+          and heard.position + heard.speed + 65_536 <= machine.strip_lengths[lift.key] * 65_536)
+    })
+
+    expect not had_tape
+      or readings.count(
+        heard => heard.key == lift.anchor and lift.release <= heard.time < lift.press
+      ) == lift.press - lift.release
   }
 
   expect revised.all(part => part.end - part.start >= pace or played.notes.has(part))
@@ -317,10 +325,13 @@ test "on the whole keyboard, suggestions keep the pace and their anchors are hea
     expect lift.press - lift.release >= pace
     expect at == 0 or lift.release - suggested.lifts[at - 1].release >= pace
 
-    // The anchor is proved to be down, so it's heard unless it has run out.
-    expect not cuts.any(
+    // The anchor is proved to be down, so it's heard unless it has run out. Then so have the rest.
+    if cuts.any(
       cut => cut.note.key == lift.anchor and cut.at < lift.press and lift.release < cut.note.end
-    )
+    ) {
+      expect cuts.count(cut => cut.at <= lift.release < cut.note.end)
+        == suggested.notes.count(held => held.start <= lift.release < held.end)
+    }
   }
 }
 

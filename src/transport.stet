@@ -178,6 +178,9 @@ pub fn Transport.advance(edit self, limit: Millis) -> Span {
   Span { start, end: @now, speed, voices: sounding }
 }
 
+// Whether every key that's down has run out.
+pub fn Transport.is_silent(self) -> Bool { @engaged.is_empty() }
+
 spec fn has_moved(before: Voice, after: Voice, distance: Int) -> Bool {
   after == Voice { ..before, strip: after.strip }
     and after.strip.length == before.strip.length
