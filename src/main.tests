@@ -712,3 +712,38 @@ test "a chord that runs out at a slow pace isn't silent for long" with scenarios
     expect losses_in("0 30 C3 C8", "--pace 0.6").all(((_, lost)) => lost <= 2000)
   })
 }
+
+// The messages that new.mid has to have, with the song's C3 and G3 held from 0 to 12 s.
+fn expect_saved_chord(events: [(Int, Text)]) {
+  wanted = struck(48, 0, 12_000) + struck(55, 0, 12_000) + events
+  expect read_file_bytes("new.mid") == midi_file([timed_track(wanted)], 500)
+}
+
+test "a release is saved ahead of a pedal that goes down on its tick" with scenarios {
+  with_tool(() => {
+    _ = save_uncut(
+      struck(48, 0, 12_000) + struck(55, 0, 12_000) + pedal_held(5000, 12_000),
+      "--pedal",
+    )
+    lifts: List<(Int, Text)> = [
+      (4715, "803040"),
+      (4950, "903040"),
+      (5000, "803740"),
+      (5235, "903740"),
+    ]
+    expect_saved_chord(lifts + pedal_held(5000, 12_000))
+  })
+}
+
+test "a release is saved within a change of pedal that takes no time" with scenarios {
+  with_tool(() => {
+    write_long_tone()
+    (first, second) = (pedal_held(200, 6000), pedal_held(6000, 12_000))
+    song = struck(48, 0, 12_000) + struck(55, 0, 12_000) + first + second
+    write_file("song.mid", midi_file([timed_track(song)], 500))
+    expect run_command("stagger song.mid long --pedal -o new.mid").stdout
+      .contains("1 note cut short:\nkey  pressed  runs out  released   lost\nG3 ")
+    lift: List<(Int, Text)> = [(6000, "803040"), (6235, "903040")]
+    expect_saved_chord(first + lift + second)
+  })
+}
