@@ -163,11 +163,54 @@ fn decode(track: [u8]) -> List<Event> {
   events
 }
 
-// Expects all that was written to be there, at its tick and in its order. Returns the rest.
-fn added_to(written: [Event], saved: [Event]) -> List<Event> {
-  var added = List<Event>(), found = 0
+// A player that takes one track's events in order. Its keys are pairs of a channel and a pitch.
+data Player {
+  pedals: Set<Int> = Set(),
+  fingers: Set<(Int, Int)> = Set(),
+  caught: Set<(Int, Int)> = Set(),
+}
+
+fn Player.play(edit self, event: Event) {
+  [status, first, second] = event.message else return
+  (channel, key) = (Int(status % 16) + 1, Int(first))
+  match status / 16 {
+    9 if second > 0 => _ = @fingers.add((channel, key))
+    8 | 9 => if @fingers.has((channel, key)) {
+      @fingers.retain(held => held != (channel, key))
+      if @pedals.has(channel) { @caught.add((channel, key)) }
+    }
+    0xb if second >= 64 => _ = @pedals.add(channel)
+    0xb => {
+      @pedals.retain(down => down != channel)
+      @caught.retain(((on, _)) => on != channel)
+    }
+    else => if status == 0xff and first == 0x2f { self = Player {} }
+  }
+}
+
+// Expects each release to leave its key free, in the chosen channels of a track.
+fn expect_keys_freed(song: Song, track: Size, saved: [Event], lifts: [Lift]) {
+  var player = Player {}, next = 0
+  for lift in lifts {
+    while saved.get(next) is some(event)
+        and song.tempo_map.millis(event.tick) is some(time)
+        and time <= lift.release {
+      player.play(event)
+      next += 1
+    }
+
+    expect not player.fingers.union(player.caught)
+      .any(((channel, key)) => key == lift.key and song.chosen.includes(track, channel))
+  }
+}
+
+// Expects all that was written to be there, at its tick and in its order. Returns the rest, each
+// with the channels whose pedals are down when it comes.
+fn added_to(written: [Event], saved: [Event]) -> List<(Event, Set<Int>)> {
+  var added = List<(Event, Set<Int>)>(), found = 0, player = Player {}
   for event in saved {
-    if written.get(found) == event { found += 1 } else { added.push(event) }
+    if written.get(found) == event { found += 1 } else { added.push((event, player.pedals)) }
+    player.play(event)
   }
 
   expect found == written.size
@@ -195,10 +238,13 @@ fn check_random_song(edit rng: random.Rng, with_pedal: Bool) {
   expect reader.bytes(14) == file[..14]
   for index, written in tracks {
     expect reader.bytes(4) == "MTrk".bytes
-    for event in added_to(written, decode(reader.bytes(reader.be32()))) {
+    events = decode(reader.bytes(reader.be32()))
+    if with_pedal { expect_keys_freed(song, index + 1, events, suggested.lifts) }
+    for (event, pedals) in added_to(written, events) {
       [status, key, velocity] = event.message else panic("only notes are added")
       channel = status % 16 + 1
       expect status / 16 is 8 | 9 and channel != 10
+      if with_pedal and status / 16 == 8 { expect not pedals.has(channel) }
       expect (chosen.tracks is none or index != 1) and (chosen.channels is none or channel == 1)
       expect written.any(
         was => was.message == [status | 0x10, key, velocity] and was.tick < event.tick
