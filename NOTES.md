@@ -1,7 +1,7 @@
 # Notes
 
 ## Open questions
-None.
+- **Should a saved release keep clear of my pedal without `--pedal`?** It doesn't, since rule 12 says that a pedal then changes no answer. So rule 14 holds only with `--pedal`, and only of the pedal in a note's own track and channel. A player that shares one channel's pedal among tracks may still catch a release.
 
 ## Rules that must always hold
 1. No strip is read beyond either end.
@@ -17,6 +17,7 @@ None.
 11. The pedal only holds keys longer. It never drops, moves or shortens a note, or sounds a key that I didn't strike.
 12. Without `--pedal`, a pedal changes no answer.
 13. A lone long note, under a tune that has tape enough, is saved whenever one allowed release would save it at full speed.
+14. With `--pedal`, no pedal catches a release that's added to my song, even for a player that takes events in order.
 
 ## Other rules
 ### Settled by the owner
@@ -57,12 +58,14 @@ None.
 - Only a file's tracks are counted, and not its other chunks. A number may be listed twice. If an option is given twice, the last counts.
 - A malformed list, 0, channel 10, a channel above 16, or `--midi` without `-o` exits 2. A track that the file lacks, a choice without notes, or a choice with a text score exits 1 and writes nothing. With no choice, a file without notes is just silent.
 - `stagger` saves MIDI with `--midi`, or if the output's name ends in .mid or .midi in any letter case. Otherwise it saves a score of the chosen part.
-- For a MIDI performance, every suggested release and press is on one of its ticks, saved or not. It's listed to the nearest millisecond, and `--pace` holds of the listed times. Of several ticks that have the same millisecond, the last is used.
-- A suggestion releases every chosen note that holds the key, in its own track and channel, and presses again each that lasts beyond the press. Both events have the note's velocity, and follow my own events at their tick. With no suggestions, the file is an exact copy.
+- For a MIDI performance, every suggested release and press is on one of its ticks, saved or not. It's listed to the nearest millisecond, and `--pace` holds of the listed times. Of several ticks that have the same millisecond, the last is used, unless the release goes ahead of a pedal.
+- A suggestion releases every chosen note that holds the key, in its own track and channel, and presses again each that lasts beyond the press. Both events have the note's velocity, and follow my own events at their tick, unless the release goes ahead of a pedal. With no suggestions, the file is an exact copy.
 - A text score is saved as format 0, with a tempo of 120 beats a minute and 500 ticks a beat. Notes are on channel 1 with velocity 80, and at any one tick releases come before presses.
 
 ### The sustain pedal, with `--pedal`
 - Another value of 64 or more while a MIDI pedal is down changes nothing.
 - In a score, `pedal` is in lower case, and may share a line with keys.
+- If a note's pedal goes down in the same millisecond as its added release, the release is written just ahead of that, on the pedal's tick. Within a change of pedal, it's between the up and the down.
+- If my own note-off follows its pedal within a millisecond, a player that takes events in order keeps that key down. So when my file is saved as MIDI, no note that doubles the key is released until that pedal is up.
 - A MIDI pedal counts toward the 12 hours only if it holds a note beyond them. A pedal that holds nothing doesn't lengthen the sound.
 - When my MIDI file is saved as MIDI, a key is released only while every pedal that could hold it is up or changing, and is back down before I let go of it under a pedal. It's released early, ahead of the pedal, if that wins back a quarter of a strip, or enough tape to last until the pedal comes up or the note ends.

@@ -560,7 +560,7 @@ test "a song is staggered ahead of its pedal, which is copied" with scenarios {
       """
     expect run_command("stagger song.mid {options} -o new.mid") == CommandResult { stdout }
     expect read_file_bytes("new.mid") == midi_file([
-      "00 903c41  00 4042  78 803c41  0a 903c41  0a b0407f  00 804042  0a 904042"
+      "00 903c41  00 4042  78 803c41  0a 903c41  0a 804042  00 b0407f  0a 904042"
         + "1e 803c00  00 4000  78 b04000",
     ])
     expect run_command("cuts new.mid {options}").stdout == "No notes cut short.\n"

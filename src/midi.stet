@@ -8,7 +8,7 @@ import ./choice { Choice }
 import ./grid { Grid }
 import ./keys { Pitch, key_count }
 import ./pedal { Pedal, Press }
-import ./performance { Millis, Note, Performance }
+import ./performance { Millis, Note, Performance, max_millis }
 import ./tempo { Tempo, TempoMap, TicksPerBeat }
 
 pub table Unreadable | message: Str {
@@ -43,11 +43,15 @@ data TickNote {
   velocity: u8,
   start: Size,
   end: Size? = none,
+  release_offset: Size = 0,         // Where its note-off is, if it has one.
   covers_unreleased: Bool = false,  // An earlier strike of its key and channel is never released.
 }
 
+// When an event happens, and where its message starts among its track's bytes.
+pub data Place { tick: Size, offset: Size }
+
 // `up` is none while the pedal is down.
-data TickPress { down: Size, up: Size? = none }
+data TickPress { down: Place, up: Size? = none }
 
 // Where a track's events are in the file.
 pub data Extent { start: Size, size: Size }
@@ -71,8 +75,14 @@ pub type Event =
 const sustain_controller = 64
 
 // A note as the file has it, which may overlap others on its key. A pedal may hold it for longer.
-pub data Strike { track: Size, channel: Channel, velocity: u8, note: Note, held_until: Millis }
-  where note.end <= held_until
+pub data Strike {
+  track: Size,
+  channel: Channel,
+  velocity: u8,
+  note: Note,
+  held_until: Millis,
+  follows_pedal: Bool,  // Its note-off comes after a pedal that goes down in the same millisecond.
+} where note.end <= held_until
 
 fn Strike.held(self) -> Note { Note { ..@note, end: @held_until } }
 
@@ -85,6 +95,8 @@ pub type Song {
   pub readonly strikes: List<Strike>,  // Each track's are in order of release.
   pub readonly played: Performance,
   pedals: Map<(Size, Channel), Pedal>,  // By track and channel.
+  // Where the pedal of a track and channel last goes down within a millisecond.
+  pub readonly pedal_falls: Map<(Size, Channel, Millis), Place>,
   barriers: List<(Pitch, Millis)>,
 }
   claim every strike in @strikes { @chosen.includes(strike.track, strike.channel) }
@@ -104,9 +116,16 @@ pub fn Song.grid_with_pedals(self) -> Grid {
       caught[note.key].append(sustain.during(note))
     }
 
-    // If a lift had already released such a note, the pedal would have nothing to catch.
     for strike in strikes {
-      if strike.held_until > strike.note.end { barriers.push((strike.note.key, strike.note.end)) }
+      Note { key, end, .. } = strike.note
+
+      // If a lift had already released such a note, the pedal would have nothing to catch.
+      if strike.held_until > end { barriers.push((key, end)) }
+
+      // A player that takes events in order catches this one, so no release would free its key.
+      if strike.follows_pedal and end < max_millis {
+        caught[key].push(Press { down: end - 1, up: sustain.lets_go(end + 1) })
+      }
     }
   }
 
@@ -127,16 +146,20 @@ pub fn parse(file: [u8], chosen: Choice = Choice {}) -> Song fails Unreadable | 
   tempo_map = TempoMap.of(ticks_per_beat, tracks.flat_map(track => track.tempos))
     else fail Unreadable.too_late
   var strikes = List<Strike>(), barriers = List<(Pitch, Millis)>()
-  var pedals = Map<(Size, Channel), Pedal>()
+  var pedals = Map<(Size, Channel), Pedal>(), pedal_falls = Map<(Size, Channel, Millis), Place>()
   for index, track in tracks {
     invariant chosen.with_pedal or pedals.is_empty()
     invariant chosen.with_pedal or every strike in strikes { strike.held_until == strike.note.end }
 
     if chosen.with_pedal {
-      for channel, _ in track.presses {
+      for channel, presses in track.presses {
         if not chosen.includes(index + 1, channel) { continue }
 
         pedals[(index + 1, channel)] = track.pedal(channel, tempo_map)
+        for press in presses {
+          time = tempo_map.millis(press.down.tick) else break
+          pedal_falls[(index + 1, channel, time)] = press.down
+        }
       }
     }
 
@@ -152,12 +175,14 @@ pub fn parse(file: [u8], chosen: Choice = Choice {}) -> Song fails Unreadable | 
       // However brief a note is, its pitch is kept.
       end = Millis.of(max(released, start + 1)) else fail Unreadable.too_late
       let_go = pedals.get((index + 1, note.channel))?.lets_go(released) else released
+      fall = pedal_falls.get((index + 1, note.channel, released))
       strikes.push(Strike {
         track: index + 1,
         channel: note.channel,
         velocity: note.velocity,
         note: Note { key: note.key, start, end },
         held_until: max(let_go, end),
+        follows_pedal: fall is some(place) and place.offset < note.release_offset,
       })
 
       // If a lift had already released this note, its own release would go to that earlier strike,
@@ -170,13 +195,13 @@ pub fn parse(file: [u8], chosen: Choice = Choice {}) -> Song fails Unreadable | 
   barriers.sort()
   played = Performance(strikes.map(strike => strike.held()))
   extents = tracks.map(track => track.extent)
-  Song { file, extents, tempo_map, chosen, strikes, played, pedals, barriers }
+  Song { file, extents, tempo_map, chosen, strikes, played, pedals, pedal_falls, barriers }
 }
 
 fn Track.pedal(self, channel: Channel, tempo_map: TempoMap) -> Pedal fails Unreadable {
   var presses = List<Press>()
   for press in @presses.get(channel) else [] {
-    down = tempo_map.millis(press.down) else break
+    down = tempo_map.millis(press.down.tick) else break
     if tempo_map.millis(press.up else @end) is some(up) {
       presses.push(Press { down, up })
       continue
@@ -221,6 +246,7 @@ fn read_track(body: [u8], extent: Extent) -> Track {
   while not reader.is_at_end() {
     track.end = Size.of(track.end + read_number(edit reader)) else fail Unreadable.too_late
     now = track.end
+    offset = reader.position()
     match read_event(edit reader, edit running_status) {
       :on(channel, key, velocity) => {
         // Some files strike a key twice and release it once, which mustn't leave it stuck.
@@ -229,14 +255,14 @@ fn read_track(body: [u8], extent: Extent) -> Track {
         held.push(TickNote { channel, key, velocity, start: now })
       }
       :off(channel, key) => if unreleased.get_or_insert((channel, key), []).pop() is some(note) {
-        track.notes.push(TickNote { ..note, end: now })
+        track.notes.push(TickNote { ..note, end: now, release_offset: offset })
       }
       :pedal(channel, is_down) => {
         edit presses = track.presses.get_or_insert(channel, [])
         if edit presses.last() is some(press) and press.up is none {
           if not is_down { press.up = now }
         } else if is_down {
-          presses.push(TickPress { down: now })
+          presses.push(TickPress { down: Place { tick: now, offset } })
         }
       }
       :tempo(micros_per_beat) => track.tempos.push(Tempo { tick: now, micros_per_beat })

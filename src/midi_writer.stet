@@ -11,7 +11,14 @@ import ./revision { Lift }
 pub data TooLarge {}
 
 // A key goes down or comes up.
-data Movement { tick: Size, is_press: Bool, channel: Channel, key: Pitch, velocity: u8 }
+data Movement {
+  tick: Size,
+  is_press: Bool,
+  channel: Channel,
+  key: Pitch,
+  velocity: u8,
+  ahead_of: Size? = none,  // The offset of a message at its tick that it has to come before.
+}
 
 fn Movement.status(self) -> u8 {
   u8((if @is_press { 0x90 } else { 0x80 }) + @channel - 1)
@@ -84,7 +91,13 @@ fn movements_by_track(song: Song, lifts: [Lift]) -> List<List<Movement>> {
 
       tick = song.tempo_map.ticks_around(lift.release).last
       release = Movement { tick, is_press: false, channel, key: note.key, velocity }
-      tracks[track - 1].push(release)
+
+      // A player that takes events in order would catch it if it followed the pedal.
+      tracks[track - 1].push(match song.pedal_falls.get((track, channel, lift.release)) {
+        some(fall) => Movement { ..release, tick: fall.tick, ahead_of: fall.offset }
+        none => release
+      })
+
       if lift.press < note.end {
         again = song.tempo_map.ticks_around(lift.press).last
         tracks[track - 1].push(Movement { ..release, tick: again, is_press: true })
@@ -92,16 +105,19 @@ fn movements_by_track(song: Song, lifts: [Lift]) -> List<List<Movement>> {
     }
   }
 
-  // A key that comes back does so before the one that was held for it is let go.
+  // Unless a pedal comes between, a key comes back before the one that was held for it is let go.
   for edit added in tracks {
-    added.sort_by(movement => (movement.tick, not movement.is_press))
+    added.sort_by(
+      movement => (movement.tick, movement.ahead_of else Int.max_value(), not movement.is_press)
+    )
   }
 
   tracks
 }
 
-// Puts each movement after the track's own events at its tick. Those keep their bytes, except for a
-// wait that's been split, and a status that can no longer be left out.
+// Puts each movement after the track's own events at its tick, or ahead of the one that it names.
+// Those keep their bytes, except for a wait that's been split, and a status that can no longer be
+// left out.
 fn splice(track: [u8], added: [Movement]) -> List<u8> {
   var reader = cursor.new(track), body = List<u8>(), next = 0, tick: Size = 0
   var status_read = u8(0), status_written = u8(0)
@@ -113,7 +129,8 @@ fn splice(track: [u8], added: [Movement]) -> List<u8> {
     message = track[message_at..reader.position()]
 
     first = next
-    while added.get(next) is some(movement) and movement.tick < due {
+    while added.get(next) is some(movement)
+        and (movement.tick < due or movement.ahead_of == message_at) {
       put_movement(edit body, edit tick, movement)
       status_written = movement.status()
       next += 1

@@ -45,6 +45,28 @@ test "a lift splits the waits, follows the events at its ticks, and restores a r
     ])
 }
 
+test "a release goes ahead of its own pedal, even to an earlier tick of the same millisecond" {
+  // From 50 ms, three ticks pass in no time. Channel 2's pedal goes down on the second of them.
+  pause = "0a ff5103 000000  01 b1407f"
+  rest = "01 b0407f  01 ff5103 07a120"
+  expect with_c4_lifted(["00 913c01 {pause} {rest} 1e 813c00"], Choice { with_pedal: true })
+    == midi_file(["00 913c01  0a ff5103 000000  01 813c01  00 b1407f {rest} 0a 913c01  14 813c00"])
+}
+
+test "a key isn't released while a player would hold a doubling note of it with the pedal" {
+  // Track 1 lets go of C4 at 50 ms, as its pedal goes down until 125. Track 2 goes on holding it.
+  (order, wanted) = each(("0a 803c00  00 b0407f", 100), ("0a b0407f  00 803c00", 45))
+  song = midi.parse(
+    midi_file(["00 903c01 {order} 0f b04000", "00 903c03  00 4004  14 4305  04 4000  04 ff2f00"]),
+    Choice { with_pedal: true },
+  )
+
+  var machine = uniform(1000, spring: 4)
+  machine.strip_lengths[60] = 100
+  lifts = planner.stagger(song.played, machine, 10, song.grid_with_pedals()).lifts
+  expect lifts.map(lift => lift.release) == [wanted]
+}
+
 test "every chosen note that holds the key is released, and pressed again if it has time left" {
   chosen = Choice { tracks: Tracks { numbers: [1, 2, 3] }, channels: Channels { numbers: [1, 2] } }
   others = ["00 923c03  28 3c00", "00 903c04  28 3c00"]
