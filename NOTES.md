@@ -43,7 +43,7 @@
 - A strip fades in over 4 ms, and out over the 4 ms before it's released or runs out. So a note of 1 ms is silent.
 - A strip has the samples that come before its end. After the last of them there's silence, even if the tone goes on.
 - Of two tones that are equally near a key, the higher is used. Tones are mixed to one 16-bit channel.
-- In the folder of tones, hidden files and those that don't end in .wav are passed over. A WAV file that isn't named for a key, a second one for a key, or a link that leads out of the folder is refused. So is an output in that folder, or a link to a name in it, unless it's a pipe.
+- In the folder of tones, hidden files and those that don't end in .wav are passed over. A WAV file that isn't named for a key, a second one for a key, or a link that leads out of the folder is refused in one line, even if the link comes back in. So is an output in that folder, or a link to a name in it, unless it's a pipe.
 - `render` prints its report on standard error. So does `stagger`, if its output goes to the same file or pipe as standard output.
 - An output file is written whole or not at all. Ctrl-C leaves nothing behind, but a kill or a power cut may leave a hidden file beside it, until it's next written.
 - MIDI velocities, controllers other than the sustain pedal and the drum channel are ignored, and the chosen channels share one keyboard. A note lasts at least 1 ms, and one that isn't released in its own track ends at that track's next strike of its key, or with the track.

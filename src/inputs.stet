@@ -5,6 +5,7 @@ import io
 import ./choice { Choice }
 import ./grid { Grid }
 import ./keys
+import ./links
 import ./midi
 import ./performance { Performance }
 import ./score
@@ -67,6 +68,10 @@ pub fn read_tones(folder: Path) -> List<Tone> {
       else fail bad_input(path, "a tone has to be named for its key, as in C4.wav or F#3.wav")
     if tones.any(tone => tone.key == key) {
       fail bad_input(path, "there's already a tone for {keys.name(key)}")
+    }
+
+    if links.leads_out(folder, name) {
+      fail bad_input(path, "it's a link that leads out of the folder of tones")
     }
 
     contents = io.read(path)
