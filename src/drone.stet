@@ -27,6 +27,9 @@ pub data Drone {
 // When the last of the best lifts begins. The best win all the tape that's wanted, or failing that
 // save the note, or win the most quarters of a strip.
 pub fn Drone.best_release(self) -> Millis? {
+  claim terminates
+  claim never panics
+
   wanted = @note.end + @reserve
   quarters = [1, 2, 3].map(count => @runs_out + count * @strip_length / 4)
 
@@ -42,6 +45,11 @@ pub fn Drone.best_release(self) -> Millis? {
 // When to press the key again if it's lifted now, given the usual time and the last possible one.
 // A lift never spoils the last chance to save the note, so it may be made longer, or refused.
 pub fn Drone.press_time(self, now: Millis, usual: Millis, last: Millis) -> Millis? {
+  proved require now < usual <= last, @grid.has(usual), @grid.has(last)
+  claim if result is some(press) { usual <= press <= last and @grid.has(press) }
+  claim terminates
+  claim never panics
+
   if @after_lift(now, usual).can_be_saved() { return usual }
   if not @after_lift(now, last).is_saved() {
     return if @can_be_saved() { none } else { usual }
@@ -68,6 +76,8 @@ fn Drone.after_lift(self, release: Millis, press: Millis) -> Drone {
 
 // The last time to begin a lift that makes the tape last until `aim`.
 fn Drone.last_release(self, aim: Later) -> Millis? {
+  claim terminates
+
   gap = max((aim - @runs_out).ceil_div(@spring + 1), @pace)
   first_press = aim - @strip_length
 
@@ -76,6 +86,8 @@ fn Drone.last_release(self, aim: Later) -> Millis? {
 
   var release = @grid.at_or_before(min(@runs_out, @note.end))
   while release >= first {
+    decreases release
+
     if @grid.catching(@note.key, release) is some(pedal) {
       release = @grid.at_or_before(pedal.down)
       continue

@@ -194,7 +194,7 @@ fn Planner.press_lifted(edit self) {
   }
 }
 
-// Lifts the first key whose turn has come and that has an anchor. Returns when to look again.
+// Lifts a key if its turn has come. Returns when to look again.
 fn Planner.lift_if_due(edit self) -> Int {
   proved require @is_settled() and @transport.now < max_millis
   claim never panics
@@ -217,6 +217,28 @@ fn Planner.lift_if_due(edit self) -> Int {
   }
 
   times = @turn_times(needs)
+  if lone is some(index) {
+    @waiting = Wait { drone: index, until: times.first() else max_millis }
+  }
+
+  @take_turn(needs, times)
+}
+
+// Lifts the first key whose time has come and that has an anchor. Returns when to look again.
+fn Planner.take_turn(edit self, needs: [Need], times: [Int]) -> Int {
+  proved require @is_settled() and @transport.now < max_millis
+  proved require @transport.now == 0 or @grid.has(@transport.now)
+  proved require times.size == needs.size,
+    every at, need in needs {
+      @down.has(need.note) and times[at] > @revision.notes[need.note].start
+    }
+
+  claim never panics
+  claim @is_settled() and result > @transport.now and @transport.now == old @transport.now
+  claim every index in @down { (old @down).has(index) }
+  claim @revision.original == old @revision.original
+
+  now = @transport.now
   var look_again = max_millis
   for at, due in times {
     invariant identical(self, old self) and look_again > now
@@ -231,10 +253,6 @@ fn Planner.lift_if_due(edit self) -> Int {
     } else if @grid.next_barrier(needs[at].key, now) is some(barrier) {
       look_again = min(look_again, barrier)
     }
-  }
-
-  if lone is some(index) {
-    @waiting = Wait { drone: index, until: times.first() else max_millis }
   }
 
   // A key that has just gone down can be an anchor from the next millisecond.
