@@ -30,3 +30,12 @@ END
 test "$(tail -n 1 report)" = 'No notes cut short.'
 test "$("$PROGRAM" cuts song2.mid tones --track 1,3)" = 'No notes cut short.'
 test "$("$PROGRAM" cuts song2.mid tones --track 2 | head -n 1)" = '10 notes cut short:'
+
+# A drone for as long, under a staccato run whose notes each give it less than a second.
+python3 - > drone.txt << 'END'
+print("0 43200 C3")
+for at in range(43200 * 8):
+    print(at / 8, 0.06, "CDEFG"[at % 5] + "4")
+END
+
+test "$("$PROGRAM" stagger drone.txt tones -o drone.mid | tail -n 1)" = 'No notes cut short.'
