@@ -31,9 +31,10 @@ that were cut short, and suggests staggered releases that let long chords go on.
     $ tmp/tapestrip render tmp/staggered.txt tmp/tones -o tmp/hymn.wav
     No notes cut short.
 
-`stagger` ends with the notes that would still be cut if you followed it. `render` writes 48 kHz,
-16-bit mono, and takes about half a second for an hour of ten-note chords on four cores. The exit
-code is 1 if a file can't be used or lacks the chosen part, and 2 for a wrong command line.
+`stagger` ends with the notes that would still be cut if you followed it. The key to keep holding is
+one that sounds, unless every key that's down has run out. `render` writes 48 kHz, 16-bit mono, and
+takes about half a second for an hour of ten-note chords on four cores. The exit code is 1 if a file
+can't be used or lacks the chosen part, and 2 for a wrong command line.
 
 | Option | Default | Meaning |
 |-|-|-|
@@ -57,7 +58,8 @@ score has a start and a length in seconds, and then its keys. Middle C is C4.
 
 **The tones** are a folder of WAV files that are named for their keys, such as `C4.wav` and
 `Bb2.wav`. One is enough: a key without its own gets the nearest, played faster or slower. Samples
-can be 16, 24 or 32-bit integers, or 32-bit floats.
+can be 16, 24 or 32-bit integers, or 32-bit floats. A tone may be a link, but not one that leads
+out of the folder.
 
 ## The sustain pedal
 
@@ -139,9 +141,7 @@ Checked on every save: **tapestrip reads a saved MIDI file back, with the same o
 the notes that `stagger` described.** So it has the same cuts, and its chosen part keeps the rules
 above on pitches and chords. It's proved that `stagger` saves no MIDI without this check. If it ever
 failed, the program would stop and write nothing. That it passes is tested on random songs, with
-pedals, doubled notes and keys that are struck twice or never released. Another player may differ:
-a release can come just after the pedal goes down, at the same tick, and that player's pedal may
-catch it.
+pedals, doubled notes and keys that are struck twice or never released.
 
 Checked as it runs, and tested at the extremes: that a tone's rate and size fit the fixed point, and
 that the sound fits a WAV file.
@@ -151,12 +151,18 @@ Only tested:
   volume, and writing every stretch in order. It's compared with a floating-point model, and its
   pitch is measured.
 - That the planner saves long chords and keeps to `--pace`, and that the key to keep holding still
-  has tape. A planner that suggested nothing would pass the proofs. This one is greedy, so it may
-  miss a way to save a note.
+  has tape, unless no key that's down has. Then one is released as soon as it can be. A planner that
+  suggested nothing would pass the proofs. This one is greedy, so it may miss a way to save a chord,
+  or a note that needs several releases.
+- That a lone long note, under a tune that has tape enough, is saved whenever one allowed release
+  would save it at full speed. That's compared with trying every release.
+- That with `--pedal`, each release that's added to your song frees its key for a player that takes
+  a track's events in order. Without `--pedal`, your pedal may catch it.
 - That saving your song keeps every event at its tick and in its order, adds only the suggestions
   with their notes' velocities, and is an exact copy if there are none.
 - Reading files and options correctly, which includes finding the chosen notes, the pedals and the
   tempos, the order of the lists, and turning them and the revised score into text.
 - That without `--pedal`, a pedal changes no answer.
+- That a tone that's a link out of its folder is refused in one line.
 - That the checks of the output's path see through links, that a pipe gets just what a file would,
   and that Ctrl-C leaves no unfinished file.
