@@ -197,6 +197,7 @@ fn Planner.press_lifted(edit self) {
 // Lifts a key if its turn has come. Returns when to look again.
 fn Planner.lift_if_due(edit self) -> Int {
   proved require @is_settled() and @transport.now < max_millis
+  claim terminates
   claim never panics
   claim @is_settled() and result > @transport.now and @transport.now == old @transport.now
   claim every index in @down { (old @down).has(index) }
@@ -209,13 +210,7 @@ fn Planner.lift_if_due(edit self) -> Int {
   lone = @find_drone()
   if @waiting is some(wait) and wait.drone == lone and wait.until > now { return wait.until }
 
-  proof pigeonhole_in_range(@down, index => @revision.notes[index].key, 0, key_count)
-  best_release = if lone is some(index) { @drone(index).best_release() } else { none }
-  needs = @down.filter_map(index => @need(index, best_release)).sorted_by(need => need.latest)
-  prove every need in needs {
-    @down.has(need.note) and need.earliest > @revision.notes[need.note].start
-  }
-
+  needs = @needs(if lone is some(index) { @drone(index).best_release() } else { none })
   times = @turn_times(needs)
   if lone is some(index) {
     @waiting = Wait { drone: index, until: times.first() else max_millis }
@@ -302,6 +297,9 @@ fn Planner.make_room_for(edit self, waiting: [Need]) {
 
 // A lifted key doesn't count as company, so there's no drone while one is up.
 fn Planner.find_drone(self) -> Size? {
+  claim if result is some(index) { @down.has(index) }
+  claim never panics
+
   if not @lifted.is_empty() { return none }
 
   at = try @down.find_where(index => @shortfall(index) > 0)
@@ -309,6 +307,9 @@ fn Planner.find_drone(self) -> Size? {
 }
 
 fn Planner.drone(self, index: Size) -> Drone {
+  proved require @down.has(index)
+  claim never panics
+
   note = @revision.notes[index]
   strip = @transport.voices[note.key].strip
   Drone {
@@ -322,6 +323,20 @@ fn Planner.drone(self, index: Size) -> Drone {
     grid: @grid,
     company: @company,
   }
+}
+
+// The most urgent comes first.
+fn Planner.needs(self, best_release: Millis?) -> List<Need> {
+  claim result.size <= key_count
+  claim every need in result {
+    @down.has(need.note) and need.earliest > @revision.notes[need.note].start
+  }
+
+  claim terminates
+  claim never panics
+
+  proof pigeonhole_in_range(@down, index => @revision.notes[index].key, 0, key_count)
+  @down.filter_map(index => @need(index, best_release)).sorted_by(need => need.latest)
 }
 
 // A note is lifted by the time that it runs out, or if it's a drone, by its best release.
