@@ -163,6 +163,8 @@ Only tested:
 - Reading files and options correctly, which includes finding the chosen notes, the pedals and the
   tempos, the order of the lists, and turning them and the revised score into text.
 - That without `--pedal`, a pedal changes no answer.
-- That a tone that's a link out of its folder is refused in one line.
+- That a tone that's a link out of its folder is refused in one line. One kind still gets a longer
+  message. If you name the folder by a relative link such as `alias`, and C4.wav is linked to
+  /elsewhere/alias/C3.wav while your folder has a C3.wav too, only trying to read it can tell.
 - That the checks of the output's path see through links, that a pipe gets just what a file would,
   and that Ctrl-C leaves no unfinished file.
