@@ -1,0 +1,171 @@
+// What `stagger` suggests for chords, including those that have run out.
+import server/scenarios { CommandResult, read_file, run_command, write_file }
+import ../keys
+import ../main { key_in, losses_in, millis_in, rows_of, with_tool, write_high_tone }
+import ../performance { Note, seconds }
+import ../sketches { Stroke, is_down, midi_file, notes_of, wav_file }
+
+test "stagger prints its suggestions, and writes a score that isn't cut" with scenarios {
+  with_tool(() => {
+    stdout = """
+      3 releases suggested:
+      key  release  press again  keep holding
+      C4     0.800        0.850  E4
+      E4     0.900        0.950  C4
+      G4     1.000        1.050  C4
+
+      No notes cut short.
+
+      """
+    expect run_command("stagger chord.txt tones --drag 0 -o new.txt") == CommandResult { stdout }
+    expect run_command("cuts new.txt tones --drag 0").stdout == "No notes cut short.\n"
+    expect read_file("new.txt") == """
+      # start length key
+      0.000 0.800 C4
+      0.000 0.900 E4
+      0.000 1.000 G4
+      0.850 0.650 C4
+      0.950 0.550 E4
+      1.050 0.450 G4
+
+      """
+  })
+}
+
+test "following the printed suggestions gives the saved score, and the printed cuts" (
+  strokes: List<Stroke>,
+) with scenarios {
+  written =
+    notes_of(strokes) + [Note { key: 60, start: 0, end: 50 }, Note { key: 64, start: 0, end: 50 }]
+  with_tool(() => {
+    lines = written.map(
+      note => "{seconds(note.start)} {seconds(note.end - note.start)} {keys.name(note.key)}"
+    )
+    write_file("piece.txt", lines.join("\n"))
+    keyboard = "tones --strip 0.02 --spring 4 --drag 10"
+    printed = run_command("stagger piece.txt {keyboard} --pace 0.002 -o new.txt").stdout
+    (suggestions, still_cut) = printed.cut_text("\n\n")
+    expect still_cut == run_command("cuts new.txt {keyboard}").stdout
+
+    saved = rows_of(read_file("new.txt") else panic("it wasn't saved")).map(row => {
+      Note {
+        key: key_in(row[2]),
+        start: millis_in(row[0]),
+        end: millis_in(row[0]) + millis_in(row[1]),
+      }
+    })
+
+    var lifted = List<Note>()
+    for row in rows_of(suggestions) {
+      gap = Note { key: key_in(row[0]), start: millis_in(row[1]), end: millis_in(row[2]) }
+      expect saved.any(
+        held => held.key == key_in(row[3]) and held.start < gap.start and gap.end <= held.end
+      )
+      lifted.push(gap)
+    }
+
+    for key in 60..=64 {
+      for time in 0..140 {
+        expect is_down(saved, key, time)
+          == (is_down(written, key, time) and not is_down(lifted, key, time))
+      }
+    }
+  })
+}
+
+// examples/hymn.txt, at 96 ticks a beat and 60 beats a minute.
+fn hymn() -> List<u8> {
+  midi_file(
+    [
+      "00 ff5103 0f4240",
+      "00 903040 00 3740 00 4040  8900 3000 00 3700 00 4000"
+        + "0a 3040 00 3940 00 4140  8520 3000 00 3900 00 4100",
+      "8140 904340 8110 4300  00 4840 8110 4800  00 4740 8220 4700  8360 4540 8140 4500  00 4840 8300 4800",
+    ],
+    ticks_per_beat: 96,
+  )
+}
+
+test "the hymn's suggestions fall on its ticks, and it loses no note" with scenarios {
+  with_tool(() => {
+    write_file("hymn.mid", hymn())
+    write_file("long/C5.wav", wav_file(1000, [20_000; 9000]))
+    expect run_command("cuts hymn.mid long").stdout.starts_with("4 notes cut short:")
+
+    (suggestions, still_cut) = run_command("stagger hymn.mid long").stdout.cut_text("\n\n")
+    expect still_cut == "No notes cut short.\n"
+    expect suggestions.lines().size == 2 + 4
+    for row in suggestions.lines()[2..] {
+      for word in row.words().list()[1..3] {
+        expect any tick in 0..2000 { (tick * 1000 + 48) / 96 == millis_in(word) }
+      }
+    }
+  })
+}
+
+test "a chord that has run out is staggered with a silent key held" with scenarios {
+  with_tool(() => {
+    write_high_tone()
+    write_file("spent.txt", "0 1 C3 G3\n1 1 C3 G3\n2 1.5 C3\n2 1.2 G3\n")
+    keyboard = "high --strip 2 --drag 0"
+    suggestions = """
+      1 release suggested:
+      key  release  press again  keep holding
+      C3     2.500        3.000  G3
+
+      """
+    cuts = """
+      2 notes cut short:
+      key  pressed  runs out  released   lost
+      C3     2.000     2.000     2.500  0.500
+      G3     2.000     2.000     3.200  1.200
+
+      """
+    expect run_command("stagger spent.txt {keyboard} --pace 0.5 -o out.mid")
+      == CommandResult { stdout: "{suggestions}\n{cuts}" }
+    expect run_command("cuts out.mid {keyboard}") == CommandResult { stdout: cuts }
+  })
+}
+
+test "a note that has run out gets no release unless another key is down through the gap"
+    with scenarios {
+  (notes, heading, other_row) = each(
+    ("0 1 C3\n1 1 C3\n2 6 C3\n", "1 note", ""),
+    (
+      "0 1 C3 G3\n1 1 C3 G3\n2 6 C3\n2 0.9 G3\n",
+      "2 notes",
+      "G3     2.000     2.000     2.900  0.900\n",
+    ),
+  )
+
+  with_tool(() => {
+    write_high_tone()
+    write_file("spent.txt", notes)
+    stdout = """
+      No releases to suggest.
+
+      {heading} cut short:
+      key  pressed  runs out  released   lost
+      C3     2.000     2.000     8.000  6.000
+      {other_row}
+      """
+    expect run_command("stagger spent.txt high --strip 2 --drag 0 --pace 0.5")
+      == CommandResult { stdout }
+  })
+}
+
+test "a chord that was worn out by repeats sounds again, and goes on" with scenarios {
+  with_tool(() => {
+    repeats = List.filled_by(72, at => "{seconds(125 * at)} 0.125 C3 G3\n").join("")
+    late = losses_in(repeats + "9 12 C3 G3\n").filter(((released, _)) => released > 9000)
+
+    // Each is back half a second after its release.
+    expect late == [(9050, 50), (9551, 551)]
+  })
+}
+
+test "a chord that runs out at a slow pace isn't silent for long" with scenarios {
+  with_tool(() => {
+    expect losses_in("0 30 C3 C8", "--pace 0.6").all(((_, lost)) => lost <= 2000)
+  })
+}
