@@ -1,7 +1,8 @@
 // Helpers for the tests in scenes/, which run the real main on a simulated machine. Each file there
 // has one subject.
-import server/scenarios { CommandResult, run_command, write_file }
-import ./keys
+import server/scenarios { CommandResult, read_file, run_command, write_file }
+import ./keys { Pitch }
+import ./performance { Note }
 import ./sketches { midi_file, timed_track, wav_file }
 
 // Each key of a C major triad has a steady tone that lasts one second.
@@ -28,40 +29,63 @@ pub fn refusal(message: Str) -> CommandResult {
   CommandResult { exit_code: 1, stderr: "tapestrip: {message}\n" }
 }
 
+// What `stagger` printed. `still_cut` is the whole of its second list.
+pub data Report { suggestions: List<Suggestion>, losses: List<Loss>, still_cut: Text }
+
+// `gap` is the key that's released, and the time for which it's up.
+pub data Suggestion { row: Text, gap: Note, anchor: Pitch }
+
+pub data Loss { released: Int, lost: Int }
+
+pub fn run_stagger(arguments: Str) -> Report {
+  printed = run_command("stagger {arguments}").stdout
+  (suggested, some(still_cut)) = printed.cut_text("\n\n") else panic("it has both lists")
+
+  // A list's rows follow its title and its headings.
+  suggestions = rows_after(2, suggested).map(row => {
+    [key, release, press, anchor] = row.words().list() else panic("{row} isn't a suggestion")
+    gap = Note { key: key_in(key), start: millis_in(release), end: millis_in(press) }
+    Suggestion { row, gap, anchor: key_in(anchor) }
+  })
+
+  losses = rows_after(2, still_cut).map(row => {
+    [_, _, _, released, lost] = row.words().list() else panic("{row} isn't a cut")
+    Loss { released: millis_in(released), lost: millis_in(lost) }
+  })
+
+  Report { suggestions, losses, still_cut }
+}
+
+// The notes of a score that `stagger` saved. This shares nothing with score.parse.
+pub fn saved_notes(path: Str) -> List<Note> {
+  score = read_file(path) else panic("it wasn't saved")
+  rows_after(1, score).map(row => {
+    [start, length, key] = row.words().list() else panic("{row} isn't a note")
+    Note { key: key_in(key), start: millis_in(start), end: millis_in(start) + millis_in(length) }
+  })
+}
+
+fn rows_after(skipped: Size, text: Str) -> List<Text> {
+  lines = text.lines()
+  lines[min(skipped, lines.size)..].map(line => "{line}")
+}
+
 // Reads a time such as 1.250.
-pub fn millis_in(word: Str) -> Int {
+fn millis_in(word: Str) -> Int {
   word.replace(".", "").to_int() else panic("{word} isn't a time")
 }
 
-pub fn key_in(word: Str) -> keys.Pitch { keys.parse(word) else panic("{word} isn't a key") }
-
-// The words of each line that has a time of less than a second in it.
-pub fn rows_of(text: Str) -> List<List<Text>> {
-  text.lines().filter(line => line.contains("0.")).map(line => line.words().map(word => "{word}"))
-}
-
-// For each cut that's left by staggering a score, when its note is released and how much it loses.
-pub fn losses_in(notes: Str, options: Str = "") -> List<(Int, Int)> {
-  write_long_tone()
-  write_file("piece.txt", notes)
-  still_cut = run_command("stagger piece.txt long {options}").stdout.cut_text("\n\n").1
-    else panic("it has both lists")
-  still_cut.lines().filter(row => row.contains(".") and not row.ends_with(".")).map(row => {
-    words = row.words().list()
-    (millis_in(words[3]), millis_in(words[4]))
-  })
-}
+fn key_in(word: Str) -> Pitch { keys.parse(word) else panic("{word} isn't a key") }
 
 // Saves a song as new.mid, and expects it to have no cut. Returns the rows of its suggestions. At
 // 500 ticks a beat, a tick is a millisecond.
 pub fn save_uncut(events: [(Int, Text)], options: Str, ticks_per_beat: u16 = 500) -> List<Text> {
   write_long_tone()
   write_file("song.mid", midi_file([timed_track(events)], ticks_per_beat))
-  printed = run_command("stagger song.mid long -o new.mid {options}").stdout
-  (suggestions, still_cut) = printed.cut_text("\n\n")
-  expect still_cut == "No notes cut short.\n"
+  printed = run_stagger("song.mid long -o new.mid {options}")
+  expect printed.still_cut == "No notes cut short.\n"
   expect run_command("cuts new.mid long {options}").stdout == "No notes cut short.\n"
-  suggestions.lines()[2..].map(row => "{row}")
+  printed.suggestions.map(suggestion => suggestion.row)
 }
 
 // Track 1 sets a tick to 10 ms. For 1.5 s, track 2 holds C4 on channel 1 and E4 on channel 2, and

@@ -1,9 +1,9 @@
 // What `stagger` suggests for chords, including those that have run out.
 import server/scenarios { CommandResult, read_file, run_command, write_file }
 import ../keys
-import ../main { key_in, losses_in, millis_in, rows_of, with_tool, write_high_tone }
+import ../main { Loss, run_stagger, saved_notes, with_tool, write_high_tone, write_long_tone }
 import ../performance { Note, seconds }
-import ../sketches { Stroke, is_down, midi_file, notes_of, wav_file }
+import ../sketches { Stroke, is_down, midi_file, notes_of }
 
 test "stagger prints its suggestions, and writes a score that isn't cut" with scenarios {
   with_tool(() => {
@@ -43,27 +43,18 @@ test "following the printed suggestions gives the saved score, and the printed c
     )
     write_file("piece.txt", lines.join("\n"))
     keyboard = "tones --strip 0.02 --spring 4 --drag 10"
-    printed = run_command("stagger piece.txt {keyboard} --pace 0.002 -o new.txt").stdout
-    (suggestions, still_cut) = printed.cut_text("\n\n")
-    expect still_cut == run_command("cuts new.txt {keyboard}").stdout
+    printed = run_stagger("piece.txt {keyboard} --pace 0.002 -o new.txt")
+    expect printed.still_cut == run_command("cuts new.txt {keyboard}").stdout
 
-    saved = rows_of(read_file("new.txt") else panic("it wasn't saved")).map(row => {
-      Note {
-        key: key_in(row[2]),
-        start: millis_in(row[0]),
-        end: millis_in(row[0]) + millis_in(row[1]),
-      }
-    })
-
-    var lifted = List<Note>()
-    for row in rows_of(suggestions) {
-      gap = Note { key: key_in(row[0]), start: millis_in(row[1]), end: millis_in(row[2]) }
+    saved = saved_notes("new.txt")
+    for suggestion in printed.suggestions {
+      gap = suggestion.gap
       expect saved.any(
-        held => held.key == key_in(row[3]) and held.start < gap.start and gap.end <= held.end
+        held => held.key == suggestion.anchor and held.start < gap.start and gap.end <= held.end
       )
-      lifted.push(gap)
     }
 
+    lifted = printed.suggestions.map(suggestion => suggestion.gap)
     for key in 60..=64 {
       for time in 0..140 {
         expect is_down(saved, key, time)
@@ -89,15 +80,15 @@ fn hymn() -> List<u8> {
 test "the hymn's suggestions fall on its ticks, and it loses no note" with scenarios {
   with_tool(() => {
     write_file("hymn.mid", hymn())
-    write_file("long/C5.wav", wav_file(1000, [20_000; 9000]))
+    write_long_tone()
     expect run_command("cuts hymn.mid long").stdout.starts_with("4 notes cut short:")
 
-    (suggestions, still_cut) = run_command("stagger hymn.mid long").stdout.cut_text("\n\n")
-    expect still_cut == "No notes cut short.\n"
-    expect suggestions.lines().size == 2 + 4
-    for row in suggestions.lines()[2..] {
-      for word in row.words().list()[1..3] {
-        expect any tick in 0..2000 { (tick * 1000 + 48) / 96 == millis_in(word) }
+    printed = run_stagger("hymn.mid long")
+    expect printed.still_cut == "No notes cut short.\n"
+    expect printed.suggestions.size == 4
+    for suggestion in printed.suggestions {
+      for time in [suggestion.gap.start, suggestion.gap.end] {
+        expect any tick in 0..2000 { (tick * 1000 + 48) / 96 == time }
       }
     }
   })
@@ -157,15 +148,19 @@ test "a note that has run out gets no release unless another key is down through
 test "a chord that was worn out by repeats sounds again, and goes on" with scenarios {
   with_tool(() => {
     repeats = List.filled_by(72, at => "{seconds(125 * at)} 0.125 C3 G3\n").join("")
-    late = losses_in(repeats + "9 12 C3 G3\n").filter(((released, _)) => released > 9000)
+    write_long_tone()
+    write_file("worn.txt", repeats + "9 12 C3 G3\n")
+    late = run_stagger("worn.txt long").losses.filter(loss => loss.released > 9000)
 
     // Each is back half a second after its release.
-    expect late == [(9050, 50), (9551, 551)]
+    expect late == [Loss { released: 9050, lost: 50 }, Loss { released: 9551, lost: 551 }]
   })
 }
 
 test "a chord that runs out at a slow pace isn't silent for long" with scenarios {
   with_tool(() => {
-    expect losses_in("0 30 C3 C8", "--pace 0.6").all(((_, lost)) => lost <= 2000)
+    write_long_tone()
+    write_file("wide.txt", "0 30 C3 C8")
+    expect run_stagger("wide.txt long --pace 0.6").losses.all(loss => loss.lost <= 2000)
   })
 }
