@@ -3,7 +3,7 @@
 import server/scenarios { CommandResult, read_file, run_command, write_file }
 import ./keys { Pitch }
 import ./performance { Note }
-import ./sketches { midi_file, timed_track, wav_file }
+import ./sketches { midi_file, one_beat_a_second, struck, timed_track, wav_file }
 
 // Each key of a C major triad has a steady tone that lasts one second.
 pub fn with_tool(scene: fn()) {
@@ -92,14 +92,9 @@ pub fn save_uncut(events: [(Int, Text)], options: Str, ticks_per_beat: u16 = 500
 // track 3 holds G4 on channel 2. Track 4 has only a drum.
 pub fn song() -> List<u8> {
   midi_file([
-    "00 ff5103 0f4240",
-    "00 903c40  00 914041  8116 803c00  00 814000",
-    "00 914342  8116 4300",
-    "00 992440  8116 2400",
+    one_beat_a_second(),
+    timed_track(struck(60, 0, 150) + struck(64, 0, 150, channel: 2)),
+    timed_track(struck(67, 0, 150, channel: 2)),
+    timed_track(struck(36, 0, 150, channel: 10)),
   ])
-}
-
-// The chord of chord.txt, held by the pedal from 0.1 s, and let go by the fingers at 0.2 s.
-pub fn pedalled_song() -> List<u8> {
-  midi_file(["00 903c40  00 4040  00 4340  14 b0407f  14 903c00  00 4000  00 4300  8204 b04000"])
 }

@@ -60,10 +60,12 @@ pub fn midi_file(tracks: [Str], ticks_per_beat: u16 = 100) -> List<u8> {
 }
 
 // A track of messages in hex, each with its tick. Those that share a tick keep their order.
+// It writes a wait in at most two bytes, so each has to be under 16,384 ticks.
 pub fn timed_track(events: [(Int, Text)]) -> Text {
   var track = "", now = 0
   for (tick, message) in events.sorted_by(((at, _)) => at) {
     wait = tick - now
+    if wait >= 16_384 { panic("a wait of {wait} ticks doesn't fit in two bytes") }
     if wait >= 0x80 { track.add((0x80 + wait / 0x80).hex(2)) }
     track.add("{(wait % 0x80).hex(2)} {message} ")
     now = tick
@@ -72,8 +74,16 @@ pub fn timed_track(events: [(Int, Text)]) -> Text {
   track
 }
 
-pub fn struck(key: Int, start: Int, end: Int) -> List<(Int, Text)> {
-  [(start, "90{key.hex(2)}40"), (end, "80{key.hex(2)}00")]
+pub fn struck(key: Int, start: Int, end: Int, channel: Int = 1) -> List<(Int, Text)> {
+  low = (channel - 1).hex(1)
+  [(start, "9{low}{key.hex(2)}40"), (end, "8{low}{key.hex(2)}00")]
+}
+
+pub fn chord_struck(pitches: [Int], start: Int, end: Int) -> List<(Int, Text)> {
+  pitches.flat_map(key => struck(key, start, end))
 }
 
 pub fn pedal_held(down: Int, up: Int) -> List<(Int, Text)> { [(down, "b0407f"), (up, "b04000")] }
+
+// A first track that sets the tempo to 60 beats a minute.
+pub fn one_beat_a_second() -> Text { timed_track([(0, "ff5103 0f4240")]) }

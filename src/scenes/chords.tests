@@ -3,7 +3,9 @@ import server/scenarios { CommandResult, read_file, run_command, write_file }
 import ../keys
 import ../main { Loss, run_stagger, saved_notes, with_tool, write_high_tone, write_long_tone }
 import ../performance { Note, seconds }
-import ../sketches { Stroke, is_down, midi_file, notes_of }
+import ../sketches {
+  Stroke, chord_struck, is_down, midi_file, notes_of, one_beat_a_second, struck, timed_track,
+}
 
 test "stagger prints its suggestions, and writes a score that isn't cut" with scenarios {
   with_tool(() => {
@@ -66,15 +68,15 @@ test "following the printed suggestions gives the saved score, and the printed c
 
 // examples/hymn.txt, at 96 ticks a beat and 60 beats a minute.
 fn hymn() -> List<u8> {
-  midi_file(
-    [
-      "00 ff5103 0f4240",
-      "00 903040 00 3740 00 4040  8900 3000 00 3700 00 4000"
-        + "0a 3040 00 3940 00 4140  8520 3000 00 3900 00 4100",
-      "8140 904340 8110 4300  00 4840 8110 4800  00 4740 8220 4700  8360 4540 8140 4500  00 4840 8300 4800",
-    ],
-    ticks_per_beat: 96,
-  )
+  chords = chord_struck([48, 55, 64], 0, 1152) + chord_struck([48, 57, 65], 1162, 1834)
+  tune = [
+    (67, 192, 336),
+    (72, 336, 480),
+    (71, 480, 768),
+    (69, 1248, 1440),
+    (72, 1440, 1824),
+  ].flat_map(((key, start, end)) => struck(key, start, end))
+  midi_file([one_beat_a_second(), timed_track(chords), timed_track(tune)], ticks_per_beat: 96)
 }
 
 test "the hymn's suggestions fall on its ticks, and it loses no note" with scenarios {

@@ -1,7 +1,7 @@
 // Reading a performance and its tones.
 import server/scenarios { run_command, write_file }
 import ../main { refusal, with_tool }
-import ../sketches { midi_file, wav_file }
+import ../sketches { midi_file, timed_track, wav_file }
 
 test "a performance that can't be read is named" with scenarios {
   with_tool(() => {
@@ -29,7 +29,9 @@ test "a tone that can't be used is named" with scenarios {
 
 test "a MIDI file plays like the same score" with scenarios {
   with_tool(() => {
-    write_file("chord.mid", midi_file(["00 903c40  00 4040  00 4340  822c ff2f00"]))
+    // The keys are never released, so they come up when the track ends, after 300 ticks of 5 ms.
+    chord = timed_track([(0, "903c40"), (0, "4040"), (0, "4340"), (300, "ff2f00")])
+    write_file("chord.mid", midi_file([chord]))
     write_file("bad.mid", "MThd")
     expect run_command("cuts chord.mid tones") == run_command("cuts chord.txt tones")
     expect run_command("cuts bad.mid tones") == refusal("bad.mid: the MIDI file is incomplete")

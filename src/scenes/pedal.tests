@@ -1,6 +1,7 @@
 // What the sustain pedal holds, with --pedal.
 import server/scenarios { CommandResult, read_file_bytes, run_command, write_file }
-import ../main { pedalled_song, refusal, with_tool, write_high_tone }
+import ../main { refusal, with_tool, write_high_tone }
+import ../sketches { chord_struck, midi_file, pedal_held, timed_track }
 
 test "with --pedal, a score's pedal holds its keys" with scenarios {
   with_tool(() => {
@@ -106,7 +107,9 @@ test "a pedalled chord is played, staggered and saved like one that's held" with
 test "with --pedal, a song's pedalled chord plays like one that's held" with scenarios {
   command = each("render", "stagger")
   with_tool(() => {
-    write_file("song.mid", pedalled_song())
+    // The chord of chord.txt, held by the pedal from 0.1 s, and let go by the fingers at 0.2 s.
+    events = chord_struck([60, 64, 67], 0, 200) + pedal_held(100, 1500)
+    write_file("song.mid", midi_file([timed_track(events)], ticks_per_beat: 500))
     expect run_command("cuts song.mid tones").stdout == "No notes cut short.\n"
     expect run_command("cuts song.mid tones --pedal") == run_command("cuts chord.txt tones")
     expect run_command("{command} song.mid tones --pedal --drag 0 -o got")

@@ -1,6 +1,6 @@
 // Saving suggestions as MIDI. For a song that has pedals, see saved_pedal.tests.
 import server/scenarios { CommandResult, read_file_bytes, run_command, write_file }
-import ../main { refusal, song, with_tool, write_high_tone }
+import ../main { refusal, with_tool, write_high_tone }
 import ../sketches { midi_file }
 
 test "only the end of the output's name asks for MIDI" with scenarios {
@@ -74,7 +74,13 @@ test "a score that's saved as MIDI has the revised notes" with scenarios {
 
 test "a song is saved with releases in the chosen part alone" with scenarios {
   with_tool(() => {
-    write_file("song.mid", song())
+    // A tick is 10 ms. For 1.5 s, track 2 holds C4 and E4, track 3 holds G4 and track 4 a drum.
+    write_file("song.mid", midi_file([
+      "00 ff5103 0f4240",
+      "00 903c40  00 914041  8116 803c00  00 814000",
+      "00 914342  8116 4300",
+      "00 992440  8116 2400",
+    ]))
     options = "tones --track 2 --drag 0"
     stdout = """
       2 releases suggested:

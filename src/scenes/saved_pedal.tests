@@ -1,17 +1,22 @@
 // Saving a song with its pedals, which mustn't catch the releases that are added.
 import server/scenarios { CommandResult, read_file_bytes, run_command, write_file }
-import ../main { pedalled_song, save_uncut, with_tool, write_long_tone }
-import ../sketches { midi_file, pedal_held, struck, timed_track }
+import ../main { save_uncut, with_tool, write_long_tone }
+import ../sketches { chord_struck, midi_file, pedal_held, timed_track }
 
 test "a song that's saved with its pedal gets no release that the pedal would catch"
     with scenarios {
   with_tool(() => {
-    write_file("song.mid", pedalled_song())
+    // The chord of chord.txt, held by the pedal from 0.1 s, and let go by the fingers at 0.2 s.
+    // It's in hex, since the copy has to keep its running status.
+    pedalled = midi_file([
+      "00 903c40  00 4040  00 4340  14 b0407f  14 903c00  00 4000  00 4300  8204 b04000",
+    ])
+    write_file("song.mid", pedalled)
     expect run_command("stagger song.mid tones --pedal -o new.mid") == CommandResult {
       stdout: "No releases to suggest.\n\n" + run_command("cuts chord.txt tones").stdout,
     }
 
-    expect read_file_bytes("new.mid") == pedalled_song()
+    expect read_file_bytes("new.mid") == pedalled
   })
 }
 
@@ -42,16 +47,13 @@ test "a song is staggered ahead of its pedal, which is copied" with scenarios {
 
 // The messages that new.mid has to have, with the song's C3 and G3 held from 0 to 12 s.
 fn expect_saved_chord(events: [(Int, Text)]) {
-  wanted = struck(48, 0, 12_000) + struck(55, 0, 12_000) + events
+  wanted = chord_struck([48, 55], 0, 12_000) + events
   expect read_file_bytes("new.mid") == midi_file([timed_track(wanted)], 500)
 }
 
 test "a release is saved ahead of a pedal that goes down on its tick" with scenarios {
   with_tool(() => {
-    _ = save_uncut(
-      struck(48, 0, 12_000) + struck(55, 0, 12_000) + pedal_held(5000, 12_000),
-      "--pedal",
-    )
+    _ = save_uncut(chord_struck([48, 55], 0, 12_000) + pedal_held(5000, 12_000), "--pedal")
     lifts: List<(Int, Text)> = [
       (4715, "803040"),
       (4950, "903040"),
@@ -66,7 +68,7 @@ test "a release is saved within a change of pedal that takes no time" with scena
   with_tool(() => {
     write_long_tone()
     (first, second) = (pedal_held(200, 6000), pedal_held(6000, 12_000))
-    song = struck(48, 0, 12_000) + struck(55, 0, 12_000) + first + second
+    song = chord_struck([48, 55], 0, 12_000) + first + second
     write_file("song.mid", midi_file([timed_track(song)], 500))
     expect run_command("stagger song.mid long --pedal -o new.mid").stdout
       .contains("1 note cut short:\nkey  pressed  runs out  released   lost\nG3 ")
