@@ -35,4 +35,11 @@ for command in render stagger 'stagger --midi'; do
   done
 done
 
+# A score goes to standard output, and its report to standard error.
+echo '0 11.4 C3 G3' > chord.txt
+"$PROGRAM" stagger chord.txt tones --drag 0 --pace 0.3 -o /dev/stdout > got 2> report
+printf '%s\n' '# start length key' '0.000 7.400 C3' '0.000 8.000 G3' '7.700 3.700 C3' \
+  '8.300 3.100 G3' | diff - got
+test "$(head -n 1 report)" = '2 releases suggested:'
+
 exit $failed

@@ -32,6 +32,43 @@ test "a short note doesn't take the release of the long note under it" with scen
   })
 }
 
+test "a long note that no release saves is released in time for its tape to get home"
+    with scenarios {
+  with_tool(() => {
+    write_high_tone()
+    write_file("drone.txt", "0 30 C3\n0 7 E3\n")
+    stdout = """
+      1 release suggested:
+      key  release  press again  keep holding
+      C3     6.587        6.999  E3
+
+      1 note cut short:
+      key  pressed  runs out  released    lost
+      C3     6.999    14.999    30.000  15.001
+
+      """
+    expect run_command("stagger drone.txt high --drag 0") == CommandResult { stdout }
+  })
+}
+
+test "a note is released to leave a quarter of a strip for one that follows it" with scenarios {
+  with_tool(() => {
+    write_high_tone()
+    write_file("follow.txt", "0 8 C3 E3\n8 6 C3\n")
+    stdout = """
+      1 release suggested:
+      key  release  press again  keep holding
+      C3     7.832        7.950  E3
+
+      1 note cut short:
+      key  pressed  runs out  released   lost
+      C3     8.000    10.006    14.000  3.994
+
+      """
+    expect run_command("stagger follow.txt high --drag 0") == CommandResult { stdout }
+  })
+}
+
 test "notes that are too short for a release on the ticks don't cost a long note its own"
     with scenarios {
   // A second is 192 ticks.

@@ -14,14 +14,17 @@ test "a performance that can't be read is named" with scenarios {
 
 test "a tone that can't be used is named" with scenarios {
   with_tool(() => {
-    for name in ["a/._C4.wav", "b/flute.wav", "c/C#4.wav", "c/Db4.WAV"] {
+    for name in ["a/._C4.wav", "b/C9.wav", "b/flute.wav", "c/C#4.wav", "c/Db4.WAV"] {
       write_file(name, wav_file(1000, [0]))
     }
 
     write_file("d/C4.wav", "hello")
     expect run_command("cuts chord.txt a") == refusal("a: it has no tones, such as C4.wav")
-    expect run_command("cuts chord.txt b")
-      == refusal("b/flute.wav: a tone has to be named for its key, as in C4.wav or F#3.wav")
+    for command in ["cuts", "render -o out.wav"] {
+      expect run_command("{command} chord.txt b")
+        == refusal("b/flute.wav: a tone has to be named for its key, as in C4.wav or F#3.wav")
+    }
+
     expect run_command("cuts chord.txt c") == refusal("c/Db4.WAV: there's already a tone for C#4")
     expect run_command("cuts chord.txt d") == refusal("d/C4.wav: it isn't a WAV file")
   })
