@@ -5,8 +5,9 @@ import os
 import signal
 import subprocess
 import time
-import wave
 from pathlib import Path
+
+from tones import write_tone
 
 SIGNALS = [signal.SIGINT, signal.SIGTERM, signal.SIGHUP]
 
@@ -31,10 +32,7 @@ def stop(render, stopping):
     assert Path("out/sound.wav").read_text() == "an earlier sound"
 
 
-os.mkdir("tones")
-with wave.open("tones/C4.wav", "wb") as file:
-    file.setparams((1, 2, 1000, 0, "NONE", ""))
-    file.writeframes(bytes(2000))
+write_tone("tones/C4.wav", [0] * 1000)
 Path("score.txt").write_text("0 43200 C4")
 os.mkdir("out")
 Path("out/sound.wav").write_text("an earlier sound")

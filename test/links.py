@@ -5,14 +5,12 @@ import itertools
 import os
 import subprocess
 import sys
-import wave
+
+from tones import write_tone
 
 here = os.getcwd()
 for path in ["tones/C3.wav", "tones/takes/a.wav", "away/tones/C3.wav", "away/alias/C4.wav"]:
-    os.makedirs(os.path.dirname(path), exist_ok=True)
-    with wave.open(path, "wb") as file:
-        file.setparams((1, 2, 1000, 0, "NONE", ""))
-        file.writeframes(bytes(4000))
+    write_tone(path, [0] * 2000)
 
 os.symlink("tones", "alias")
 os.symlink("takes", "tones/near")

@@ -7,12 +7,12 @@ import struct
 import subprocess
 import wave
 
+from tones import write_tone
 
-def write_tone(name, hertz):
+
+def write_sine(name, hertz):
     samples = [round(20000 * math.sin(math.tau * hertz * at / 44100)) for at in range(3 * 44100)]
-    with wave.open(f"tones/{name}.wav", "wb") as file:
-        file.setparams((2, 2, 44100, 0, "NONE", ""))
-        file.writeframes(b"".join(struct.pack("=hh", sample, sample) for sample in samples))
+    write_tone(f"tones/{name}.wav", samples, rate=44100, channels=2)
 
 
 def play(score):
@@ -31,9 +31,8 @@ def pitch(samples):
     return (len(rises) - 1) * 48000 / (rises[-1] - rises[0])
 
 
-os.mkdir("tones")
-write_tone("A4", 440)
-write_tone("C1", 0)  # The low keys are silent, and only load the shaft.
+write_sine("A4", 440)
+write_sine("C1", 0)  # The low keys are silent, and only load the shaft.
 
 assert abs(pitch(play("0 2 A4")) - 440) < 0.1
 assert abs(pitch(play("0 2 C5")) - 523.25) < 0.1
