@@ -30,14 +30,14 @@ OUTSIDE = ["far/C3.wav", "takes/out.wav", "..", "../piece.txt", "../nothing", ".
 ELSEWHERE = ["/dev/null", f"{here}/away/tones/C3.wav", f"{here}/away/alias/C4.wav"]
 
 
-def check(folder, target, problem=None):
+def check(folder, target, problem=None, command="cuts"):
     os.symlink(target, "tones/C4.wav")
-    command = [os.environ["PROGRAM"], "cuts", "piece.txt", folder]
-    ran = subprocess.run(command, capture_output=True, text=True)
+    arguments = [os.environ["PROGRAM"], *command.split(), "piece.txt", folder]
+    ran = subprocess.run(arguments, capture_output=True, text=True)
     os.remove("tones/C4.wav")
     got = (ran.returncode, ran.stdout, ran.stderr)
     if got != ((1, "", problem.format(folder)) if problem else PLAYS):
-        sys.exit(f"with C4.wav linked to {target} in {folder}: {got}")
+        sys.exit(f"{command}, with C4.wav linked to {target} in {folder}: {got}")
 
 
 for folder in ["tones", "alias", f"{here}/tones", f"{here}/alias"]:
@@ -50,3 +50,8 @@ for folder in ["tones", "alias", f"{here}/tones", f"{here}/alias"]:
         check(folder, target, LEADS_OUT)
     check(folder, "nothing", MISSING)
     check(folder, "C4.wav", LOOPS)
+
+# A command that has an output refuses such a tone in the same way, and writes nothing.
+for command in ["cuts", "render -o unwritten", "stagger -o unwritten"]:
+    check("tones", "../away/alias/C4.wav", LEADS_OUT, command)
+    assert not os.path.exists("unwritten")

@@ -41,16 +41,6 @@ expect_text err 'no such file or folder'
 expect_exit 0 "$PROGRAM" --help
 expect_text out usage
 
-# A tone that's a link out of its folder is refused in one line.
-mkdir linked
-ln -s ../tones/C4.wav linked/C4.wav
-for command in cuts 'render -o unwritten' 'stagger -o unwritten'; do
-  expect_exit 1 "$PROGRAM" $command "$examples/hymn.txt" linked
-  echo "tapestrip: linked/C4.wav: it's a link that leads out of the folder of tones" | diff - err
-  test ! -s out
-  test ! -e unwritten
-done
-
 # No link lets an output replace an input, or add to the tones.
 cp "$examples/hymn.txt" piece.txt
 ln -s piece.txt piece-link
