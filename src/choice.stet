@@ -12,7 +12,7 @@ pub data Channels { numbers: List<Int> }
 // A list that's left out allows every track, or every channel.
 pub data Choice { tracks: Tracks? = none, channels: Channels? = none, with_pedal: Bool = false }
 
-pub fn Choice.is_everything(self) -> Bool { @tracks is none and @channels is none }
+pub fn Choice.names_a_part(self) -> Bool { @tracks is not none or @channels is not none }
 
 pub fn Choice.includes(self, track: Int, channel: Int) -> Bool {
   channel != drums

@@ -42,7 +42,7 @@ pub fn Piece.grid(self, saves_midi: Bool) -> Grid {
 
 pub fn read_performance(path: Path, chosen: Choice) -> Piece {
   contents = io.read(path)
-  if not midi.is_midi(contents) and not chosen.is_everything() {
+  if not midi.is_midi(contents) and chosen.names_a_part() {
     fail bad_input(path, "choosing a track or a channel needs a MIDI file")
   }
 

@@ -1,6 +1,6 @@
 import ./sketches { FewKeys, Hold, Stroke, note, performance_of, uniform }
 
-test "company matches a search of every held" (
+test "a key has company until the last end of a long enough note on another key" (
   strokes: List<Stroke>,
   key: FewKeys,
   shortest: Hold,

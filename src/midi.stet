@@ -191,7 +191,7 @@ pub fn parse(file: [u8], chosen: Choice = Choice {}) -> Song fails Unreadable | 
     }
   }
 
-  if strikes.is_empty() and not chosen.is_everything() { fail NoSuchPart.no_notes }
+  if strikes.is_empty() and chosen.names_a_part() { fail NoSuchPart.no_notes }
   barriers.sort()
   played = Performance(strikes.map(strike => strike.held()))
   extents = tracks.map(track => track.extent)

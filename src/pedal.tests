@@ -17,7 +17,7 @@ test "a key that's struck while the pedal holds it is released and pressed at th
     == [note(60, 0, 50), note(60, 50, 120)]
 }
 
-test "keys are down as the ticket says, a millisecond at a time" (
+test "a released key stays down for just the milliseconds in which the pedal holds it" (
   strokes: List<Stroke>,
   pedalling: List<(Onset, Hold)>,
 ) {

@@ -310,7 +310,9 @@ fn whole_keyboard_piece(edit rng: random.Rng) -> List<Note> {
   notes
 }
 
-test "on the whole keyboard, suggestions keep the pace and their anchors are heard" (seed: u64) {
+test "on the whole keyboard, lifts keep the pace, and an anchor is silent only if all keys are" (
+  seed: u64,
+) {
   set_time_limit(120s)
   var rng = random.new(seed)
   var machine = uniform(8000, drag: [0, 20, 1000][rng.below(3)], spring: [1, 3, 16][rng.below(3)])

@@ -45,7 +45,7 @@ test "a song is staggered ahead of its pedal, which is copied" with scenarios {
   })
 }
 
-// The messages that new.mid has to have, with the song's C3 and G3 held from 0 to 12 s.
+// Expects new.mid to have just these events, and those of C3 and G3 held from 0 to 12 s.
 fn expect_saved_chord(events: [(Int, Text)]) {
   wanted = chord_struck([48, 55], 0, 12_000) + events
   expect read_file_bytes("new.mid") == midi_file([timed_track(wanted)], 500)
