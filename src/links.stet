@@ -28,7 +28,8 @@ pub fn leads_out(folder: Path, name: Str) -> Bool {
     target = system.decode_file_name(file_details.link_target(path))
     var steps = steps_of(target)
     if target.starts_with("/") {
-      steps = steps_below(folder, steps, here) else return true
+      steps =
+        steps_below(folder, steps) else guess_steps_below(folder, steps, here) else return true
       reached.clear()
     }
 
@@ -43,8 +44,8 @@ fn steps_of(path: Str) -> List<Text> {
   path.split('/').filter(step => step != "" and step != ".").map(step => "{step}")
 }
 
-// What's left of the absolute target of `link` once it has entered the folder, if it does.
-fn steps_below(folder: Path, target: [Text], link: [Text]) -> List<Text>? {
+// What's left of an absolute target once it has entered the folder, if it's known to.
+fn steps_below(folder: Path, target: [Text]) -> List<Text>? {
   for size in 1..=target.size {
     below = folder.relative_path_of("/" + target[..size].join("/")) catch e {
       if e is :unknown(reason) { fail io.error(folder, reason) }
@@ -54,9 +55,13 @@ fn steps_below(folder: Path, target: [Text], link: [Text]) -> List<Text>? {
     return steps_of(below) + target[size..]
   }
 
-  // The target may name the folder by a relative link that the command line used. The program may
-  // not look up its working folder, so if the rest names another file that's here, the read
-  // decides.
+  none
+}
+
+// The same, for a target that may name the folder by a relative link that the command line used.
+// The program may not look up its working folder, so this is a guess: the target goes through that
+// name to a file that's here. If it's wrong, the read is still denied, but with a longer message.
+fn guess_steps_below(folder: Path, target: [Text], link: [Text]) -> List<Text>? {
   given = steps_of(folder.display())
   if folder.display().starts_with("/") or steps_of(io.real_path(folder)).ends_with(given) {
     return none
@@ -64,9 +69,11 @@ fn steps_below(folder: Path, target: [Text], link: [Text]) -> List<Text>? {
 
   names = io.list_names(folder)
   for size, name in target {
-    if target[..size].ends_with(given) and target[size..] != link and names.has(name) {
-      return copy target[size..]
-    }
+    if not target[..size].ends_with(given) or not names.has(name) { continue }
+
+    // If the rest is the link's own name, it's far likelier to be a file of that name in another
+    // folder than a link to itself.
+    if target[size..] != link { return copy target[size..] }
   }
 
   none
