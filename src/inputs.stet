@@ -1,6 +1,5 @@
 // Reads the musician's files.
 
-import file_details
 import io
 import ./choice { Choice }
 import ./grid { Grid }
@@ -83,27 +82,4 @@ pub fn read_tones(folder: Path) -> List<Tone> {
   tones
 }
 
-// Fails if writing to `out` would replace an input, or add to the tones.
-pub fn protect(performance: Path, tones: Path, out: Path) {
-  claim if succeeds { io.is_same_file(out, performance) returned false }
-  claim if succeeds {
-    (any io.stat(path) returned found { path == out and found?.kind == :pipe })
-      or any file_details.resolve_link(link) returned target {
-        link == out and io.is_within(target, tones) returned false
-      }
-  }
-
-  if io.is_same_file(out, performance) {
-    fail bad_input(out, "the output can't be the performance")
-  }
-
-  // A pipe keeps nothing, and one such as >(command) is in no folder that could be compared.
-  if io.stat(out)?.kind == :pipe { return }
-
-  // A save follows a link even if it leads to nothing yet, which `is_within` alone wouldn't see.
-  if io.is_within(file_details.resolve_link(out), tones) {
-    fail bad_input(out, "the output can't be in the folder of tones")
-  }
-}
-
-fn bad_input(path: Path, problem: Str) -> BadInput { BadInput { message: "{path}: {problem}" } }
+pub fn bad_input(path: Path, problem: Str) -> BadInput { BadInput { message: "{path}: {problem}" } }

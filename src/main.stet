@@ -2,9 +2,7 @@
 
 import cli
 import io
-import sockets
 import system
-import tasks
 import ./choice { Channels, Choice, Tracks }
 import ./inputs { BadInput, Piece }
 import ./mechanism { Spring }
@@ -16,6 +14,7 @@ import ./planner
 import ./playback
 import ./report
 import ./revision { Lift }
+import ./saving
 import ./score
 import ./tapes { Tape }
 import ./transport { Machine }
@@ -84,7 +83,7 @@ fn list_cuts(session: Session) {
 
 fn render(session: Session, settings: Render) {
   var summary = ""
-  save(settings.out.path(), add => { summary = write_sound(session, settings.volume, add) })
+  saving.save(settings.out.path(), add => { summary = write_sound(session, settings.volume, add) })
   io.print_error(summary.trim_end())
 }
 
@@ -107,7 +106,7 @@ fn stagger(session: Session, settings: Stagger) {
   }
 
   // What's saved is that score, or MIDI that reads back as the performance that's replayed.
-  claim before save_bytes(_, contents) {
+  claim before saving.save_bytes(_, contents) {
     (any score.write(_) returned text { contents == text.bytes })
       or any revision.Revision.performance(suggested) returned revised {
         midi_writer.reads_back(contents, session.piece.chosen(), revised)
@@ -115,7 +114,7 @@ fn stagger(session: Session, settings: Stagger) {
       }
   }
 
-  claim never uses save except [save_bytes]
+  claim never uses saving.save except [saving.save_bytes]
 
   claim before report.list_lifts(lifts) {
     any Piece.grid(_, _) returned grid {
@@ -145,7 +144,7 @@ fn stagger(session: Session, settings: Stagger) {
   revised = suggested.performance()
   var is_stdout_taken = false
   if settings.out is some(out) {
-    is_stdout_taken = is_stdout(out.path())
+    is_stdout_taken = saving.is_stdout(out.path())
     contents = if saves_midi {
       as_midi(session.piece, suggested.lifts, revised) catch TooLarge(_) {
         fail io.error(out.path(), :too_large)
@@ -154,7 +153,7 @@ fn stagger(session: Session, settings: Stagger) {
       score.write(revised).into_bytes()
     }
 
-    save_bytes(out.path(), contents)
+    saving.save_bytes(out.path(), contents)
   }
 
   still_cut = playback.find_cuts(revised, session.machine)
@@ -181,34 +180,11 @@ fn is_named_as_midi(name: Str) -> Bool {
   [".mid", ".midi"].any(ending => name.lower_ascii().ends_with(ending))
 }
 
-fn save_bytes(out: Path, contents: [u8]) { save(out, add => add(contents)) }
-
-// If a signal such as Ctrl-C arrives, the unfinished file is removed before the program ends.
-fn save(out: Path, fill: fn(fn([u8]) fails io.Error) fails io.Error) {
-  // A stream has nothing to remove, and a write that's stuck on one would hold up the signal.
-  if io.stat(out) is some(found) and found.kind != :file { return io.save_or_print(out, fill) }
-
-  (_, received) = sockets.until_signal([:int, :term, :hup], 5s, () => {
-    io.save_or_print(out, add => fill(piece => {
-      // This is where a signal is noticed.
-      if not tasks.yield_now() { fail io.error(out, :canceled) }
-      add(piece)
-    }))
-  })
-
-  if received is some(signal) { Signals.exit_with_signal(signal) }
-}
-
-// Whether standard output goes to this file or pipe. Sharing a terminal or /dev/null does no harm.
-fn is_stdout(out: Path) -> Bool {
-  io.is_same_file(out, "/dev/stdout") and io.stat(out)?.kind != :char_device
-}
-
 // Nothing is written until its path has been compared with the inputs that were read.
 claim never uses files except [files.read, io.save_or_print]
 
 claim before io.save_or_print(out, _) {
-  any inputs.protect(performance, tones, checked) returned _ {
+  any saving.protect(performance, tones, checked) returned _ {
     out == checked
       and (every inputs.read_performance(path, _) returned _ { path == performance })
       and (every inputs.read_tones(path) returned _ { path == tones })
@@ -218,12 +194,12 @@ claim before io.save_or_print(out, _) {
 fn run(options: Options) {
   match options.command {
     :render(performance, tones, settings) => {
-      inputs.protect(performance.path(), tones.path(), settings.out.path())
+      saving.protect(performance.path(), tones.path(), settings.out.path())
       render(load(options, performance, tones), settings)
     }
     :cuts(performance, tones) => list_cuts(load(options, performance, tones))
     :stagger(performance, tones, settings) => {
-      if settings.out is some(out) { inputs.protect(performance.path(), tones.path(), out.path()) }
+      if settings.out is some(out) { saving.protect(performance.path(), tones.path(), out.path()) }
       stagger(load(options, performance, tones), settings)
     }
   }
