@@ -9,13 +9,10 @@ import ./mechanism { Spring }
 import ./midi_writer { TooLarge }
 import ./mixer
 import ./motion
-import ./performance { Performance }
-import ./planner
 import ./playback
 import ./report
-import ./revision { Lift }
-import ./saving
-import ./score
+import ./saving { Stream }
+import ./suggestions { Suggestions }
 import ./tapes { Tape }
 import ./transport { Machine }
 
@@ -61,6 +58,11 @@ Options is cli.Cli {
 Render is cli.Cli { out as "-o --out", volume as "--volume PERCENT" }
 Stagger is cli.Cli { out as "-o --out", pace as "--pace SECONDS" }
 
+fn Stagger.saves_midi(self) -> Bool {
+  name = (@out else return false).text().lower_ascii()
+  @midi or name.ends_with(".mid") or name.ends_with(".midi")
+}
+
 // A performance, and the keyboard that it's played on.
 type Session { piece: Piece, tapes: List<Tape>, machine: Machine }
   claim @machine.has_strips_of(@tapes)
@@ -84,7 +86,7 @@ fn list_cuts(session: Session) {
 fn render(session: Session, settings: Render) {
   var summary = ""
   saving.save(settings.out.path(), add => { summary = write_sound(session, settings.volume, add) })
-  io.print_error(summary.trim_end())
+  Stream.stderr.print(summary)
 }
 
 // Returns what to tell the musician about it.
@@ -98,86 +100,30 @@ fn write_sound(session: Session, volume: mixer.Volume, add: fn([u8]) fails io.Er
 }
 
 fn stagger(session: Session, settings: Stagger) {
-  // The rules on suggestions hold of the score that's saved, and of the one that's replayed.
-  claim before score.write(saved) {
-    any planner.stagger(_, _, _, _) returned suggested {
-      revision.keeps_rules(session.piece.played().notes, saved.notes, suggested.lifts)
-    }
+  // What's saved and what's printed both come from the suggestions for this session.
+  claim before saving.save_bytes(_, contents) {
+    any Suggestions.file(made) returned file { contents == file and is_for(made, session) }
   }
 
-  // What's saved is that score, or MIDI that reads back as the performance that's replayed.
-  claim before saving.save_bytes(_, contents) {
-    (any score.write(_) returned text { contents == text.bytes })
-      or any revision.Revision.performance(suggested) returned revised {
-        midi_writer.reads_back(contents, session.piece.chosen(), revised)
-          and revision.keeps_rules(session.piece.played().notes, revised.notes, suggested.lifts)
-      }
+  claim before Stream.print(_, text) {
+    any Suggestions.summary(made) returned summary { text == summary and is_for(made, session) }
   }
 
   claim never uses saving.save except [saving.save_bytes]
 
-  claim before report.list_lifts(lifts) {
-    any Piece.grid(_, _) returned grid {
-      every lift in lifts { grid.has(lift.release) and grid.has(lift.press) }
-    }
-  }
-
-  claim before report.list_lifts(lifts) {
-    any playback.find_cuts(replayed, _) returned _ {
-      revision.keeps_rules(session.piece.played().notes, replayed.notes, lifts)
-    }
-  }
-
-  claim before report.list_cuts(cuts) {
-    any revision.Revision.performance(_) returned revised {
-      motion.lists_cuts(cuts, revised.notes, session.machine)
-    }
-  }
-
-  saves_midi = settings.out is some(out) and (settings.midi or is_named_as_midi(out.text()))
-  suggested = planner.stagger(
-    session.piece.played(),
-    session.machine,
-    settings.pace.units,
-    session.piece.grid(saves_midi),
-  )
-  revised = suggested.performance()
-  var is_stdout_taken = false
+  suggested =
+    Suggestions(session.piece, session.machine, settings.pace.units, settings.saves_midi())
+  stream = saving.stream_for_report(settings.out?.path())
   if settings.out is some(out) {
-    is_stdout_taken = saving.is_stdout(out.path())
-    contents = if saves_midi {
-      as_midi(session.piece, suggested.lifts, revised) catch TooLarge(_) {
-        fail io.error(out.path(), :too_large)
-      }
-    } else {
-      score.write(revised).into_bytes()
-    }
-
+    contents = suggested.file() catch TooLarge(_) { fail io.error(out.path(), :too_large) }
     saving.save_bytes(out.path(), contents)
   }
 
-  still_cut = playback.find_cuts(revised, session.machine)
-  summary = "{report.list_lifts(suggested.lifts)}\n{report.list_cuts(still_cut)}"
-  if is_stdout_taken { io.print_error(summary.trim_end()) } else { io.write_stdout(summary) }
+  stream.print(suggested.summary())
 }
 
-fn as_midi(piece: Piece, lifts: [Lift], revised: Performance) -> List<u8> {
-  claim if succeeds { midi_writer.reads_back(result, piece.chosen(), revised) }
-
-  file = match piece {
-    :text(_, _) => midi_writer.write(revised)
-    :song(song) => midi_writer.revise(song, lifts)
-  }
-
-  if not midi_writer.reads_back(file, piece.chosen(), revised) {
-    panic("the MIDI file wouldn't play as suggested")
-  }
-
-  file
-}
-
-fn is_named_as_midi(name: Str) -> Bool {
-  [".mid", ".midi"].any(ending => name.lower_ascii().ends_with(ending))
+spec fn is_for(suggested: Suggestions, session: Session) -> Bool {
+  identical(suggested.piece, session.piece) and suggested.machine == session.machine
 }
 
 // Nothing is written until its path has been compared with the inputs that were read.

@@ -47,7 +47,23 @@ pub fn save(out: Path, fill: fn(fn([u8]) fails io.Error) fails io.Error) {
   if received is some(signal) { Signals.exit_with_signal(signal) }
 }
 
+// Where a report is printed.
+pub type Stream = stdout | stderr
+
+pub fn Stream.print(self, report: Str) {
+  match self {
+    :stdout => io.write_stdout(report)
+    :stderr => io.print_error(report.trim_end())
+  }
+}
+
+// A report mustn't end up in the output. Ask before saving, which puts a new file in the old one's
+// place.
+pub fn stream_for_report(out: Path?) -> Stream {
+  if out is some(path) and is_stdout(path) { :stderr } else { :stdout }
+}
+
 // Whether standard output goes to this file or pipe. Sharing a terminal or /dev/null does no harm.
-pub fn is_stdout(out: Path) -> Bool {
+fn is_stdout(out: Path) -> Bool {
   io.is_same_file(out, "/dev/stdout") and io.stat(out)?.kind != :char_device
 }
