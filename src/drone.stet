@@ -88,8 +88,8 @@ fn Drone.last_release(self, aim: Later) -> Millis? {
   while release >= first {
     decreases release
 
-    if @grid.catching(@note.key, release) is some(pedal) {
-      release = @grid.at_or_before(pedal.down)
+    if @grid.catching(@note.key, release) is some(pedalling) {
+      release = @grid.at_or_before(pedalling.down)
       continue
     }
 

@@ -3,7 +3,7 @@
 must not panic
 
 import ./keys { Pitch }
-import ./pedal { Pedal, Press }
+import ./pedal { Pedal, Pedalling }
 import ./performance { Millis, max_millis }
 import ./tempo { TempoMap }
 
@@ -42,13 +42,13 @@ pub fn Grid.at_or_after(self, time: Int) -> Int {
 }
 
 pub spec fn Grid.is_caught(self, key: Pitch, time: Int) -> Bool {
-  @pedals.get(key) is some(own) and pedal.catches(own.presses, time)
+  @pedals.get(key) is some(own) and pedal.catches(own.pedallings, time)
 }
 
-// The press that would keep a key down if it were released at `time`.
-pub fn Grid.catching(self, key: Pitch, time: Int) -> Press? {
+// The pedalling that would keep a key down if it were released at `time`.
+pub fn Grid.catching(self, key: Pitch, time: Int) -> Pedalling? {
   claim (result is not none) == @is_caught(key, time)
-  claim if result is some(press) { press.down < time < press.up }
+  claim if result is some(pedalling) { pedalling.down < time < pedalling.up }
 
   (try @pedals.get(key)).catching(time)
 }

@@ -7,7 +7,7 @@ import cursor { Cursor }
 import ./choice { Choice }
 import ./grid { Grid }
 import ./keys { Pitch, key_count }
-import ./pedal { Pedal, Press }
+import ./pedal { Pedal, Pedalling }
 import ./performance { Millis, Note, Performance, max_millis }
 import ./tempo { Tempo, TempoMap, TicksPerBeat }
 
@@ -51,7 +51,7 @@ data TickNote {
 pub data Place { tick: Size, offset: Size }
 
 // `up` is none while the pedal is down.
-data TickPress { down: Place, up: Size? = none }
+data TickPedalling { down: Place, up: Size? = none }
 
 // Where a track's events are in the file.
 pub data Extent { start: Size, size: Size }
@@ -59,7 +59,7 @@ pub data Extent { start: Size, size: Size }
 data Track {
   extent: Extent,
   notes: List<TickNote> = [],
-  presses: Map<Channel, List<TickPress>> = Map(),
+  pedallings: Map<Channel, List<TickPedalling>> = Map(),
   tempos: List<Tempo> = [],
   end: Size = 0,
 }
@@ -109,7 +109,7 @@ pub fn Song.grid(self) -> Grid { Grid { tempo_map: @tempo_map, barriers: @barrie
 pub fn Song.grid_with_pedals(self) -> Grid {
   if @pedals.is_empty() { return @grid() }
 
-  var caught = List.filled(key_count, List<Press>()), barriers = @barriers
+  var caught = List.filled(key_count, List<Pedalling>()), barriers = @barriers
   for place, strikes in @strikes.group_by(strike => (strike.track, strike.channel)) {
     sustain = @pedals.get(place) else continue
     for note in Performance(strikes.map(strike => strike.held())).notes {
@@ -124,13 +124,13 @@ pub fn Song.grid_with_pedals(self) -> Grid {
 
       // A player that takes events in order catches this one, so no release would free its key.
       if strike.follows_pedal and end < max_millis {
-        caught[key].push(Press { down: end - 1, up: sustain.lets_go(end + 1) })
+        caught[key].push(Pedalling { down: end - 1, up: sustain.lets_go(end + 1) })
       }
     }
   }
 
   barriers.sort()
-  Grid { tempo_map: @tempo_map, barriers, pedals: caught.map(presses => Pedal(presses)) }
+  Grid { tempo_map: @tempo_map, barriers, pedals: caught.map(pedallings => Pedal(pedallings)) }
 }
 
 pub fn is_midi(file: [u8]) -> Bool { file.starts_with("MThd") }
@@ -152,13 +152,13 @@ pub fn parse(file: [u8], chosen: Choice = Choice {}) -> Song fails Unreadable | 
     invariant chosen.with_pedal or every strike in strikes { strike.held_until == strike.note.end }
 
     if chosen.with_pedal {
-      for channel, presses in track.presses {
+      for channel, pedallings in track.pedallings {
         if not chosen.includes(index + 1, channel) { continue }
 
         pedals[(index + 1, channel)] = track.pedal(channel, tempo_map)
-        for press in presses {
-          time = tempo_map.millis(press.down.tick) else break
-          pedal_falls[(index + 1, channel, time)] = press.down
+        for pedalling in pedallings {
+          time = tempo_map.millis(pedalling.down.tick) else break
+          pedal_falls[(index + 1, channel, time)] = pedalling.down
         }
       }
     }
@@ -199,11 +199,11 @@ pub fn parse(file: [u8], chosen: Choice = Choice {}) -> Song fails Unreadable | 
 }
 
 fn Track.pedal(self, channel: Channel, tempo_map: TempoMap) -> Pedal fails Unreadable {
-  var presses = List<Press>()
-  for press in @presses.get(channel) else [] {
-    down = tempo_map.millis(press.down.tick) else break
-    if tempo_map.millis(press.up else @end) is some(up) {
-      presses.push(Press { down, up })
+  var pedallings = List<Pedalling>()
+  for pedalling in @pedallings.get(channel) else [] {
+    down = tempo_map.millis(pedalling.down.tick) else break
+    if tempo_map.millis(pedalling.up else @end) is some(up) {
+      pedallings.push(Pedalling { down, up })
       continue
     }
 
@@ -217,7 +217,7 @@ fn Track.pedal(self, channel: Channel, tempo_map: TempoMap) -> Pedal fails Unrea
     }
   }
 
-  Pedal(presses)
+  Pedal(pedallings)
 }
 
 fn read_chunks(file: [u8]) -> (TicksPerBeat, List<Track>) {
@@ -258,11 +258,11 @@ fn read_track(body: [u8], extent: Extent) -> Track {
         track.notes.push(TickNote { ..note, end: now, release_offset: offset })
       }
       :pedal(channel, is_down) => {
-        edit presses = track.presses.get_or_insert(channel, [])
-        if edit presses.last() is some(press) and press.up is none {
-          if not is_down { press.up = now }
+        edit pedallings = track.pedallings.get_or_insert(channel, [])
+        if edit pedallings.last() is some(pedalling) and pedalling.up is none {
+          if not is_down { pedalling.up = now }
         } else if is_down {
-          presses.push(TickPress { down: Place { tick: now, offset } })
+          pedallings.push(TickPedalling { down: Place { tick: now, offset } })
         }
       }
       :tempo(micros_per_beat) => track.tempos.push(Tempo { tick: now, micros_per_beat })

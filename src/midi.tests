@@ -151,7 +151,7 @@ test "a pedal makes the performance too long only if it holds a note for too lon
 type Use = strike(TwoKeys) | release(TwoKeys) | pedal_down | pedal_up
 
 test "a track's pedal plays like a score's" (movements: List<(Wait, Use)>) {
-  var track = "", presses = List<Press>(), down: Millis? = none, time = 0
+  var track = "", pedallings = List<Pedalling>(), down: Millis? = none, time = 0
   for (wait, use) in movements {
     time += 5 * wait
     track.add(
@@ -165,11 +165,11 @@ test "a track's pedal plays like a score's" (movements: List<(Wait, Use)>) {
 
     if use is :pedal_down { down = down else time }
     if use is :pedal_up and down.take() is some(since) {
-      presses.push(Press { down: since, up: time })
+      pedallings.push(Pedalling { down: since, up: time })
     }
   }
 
-  if down is some(since) { presses.push(Press { down: since, up: time }) }
+  if down is some(since) { pedallings.push(Pedalling { down: since, up: time }) }
 
   // Only an instant note lasts one millisecond here, and it was released at its start.
   written = parse(midi_file([track])).strikes.map(strike => strike.note)
@@ -177,7 +177,8 @@ test "a track's pedal plays like a score's" (movements: List<(Wait, Use)>) {
     released = if was.end == was.start + 1 { was.start } else { was.end }
     Note {
       ..was,
-      end: presses.first_where(press => press.down < released < press.up)?.up else was.end,
+      end: pedallings.first_where(pedalling => pedalling.down < released < pedalling.up)?.up
+        else was.end,
     }
   })
 

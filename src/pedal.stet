@@ -4,12 +4,12 @@ must not panic
 
 import ./performance { Millis, Note, Performance, is_down }
 
-// The pedal goes down, and comes up again.
-pub data Press { down: Millis, up: Millis }
+// One use of the pedal, from going down to coming up. A "press" is always a key's.
+pub data Pedalling { down: Millis, up: Millis }
 
 // Whether a key that's released at `time` is kept down.
-pub spec fn catches(presses: [Press], time: Int) -> Bool {
-  any press in presses { press.down < time < press.up }
+pub spec fn catches(pedallings: [Pedalling], time: Int) -> Bool {
+  any pedalling in pedallings { pedalling.down < time < pedalling.up }
 }
 
 // No note is dropped, moved or shortened, and no key sounds that wasn't struck.
@@ -26,68 +26,74 @@ pub spec fn only_holds_longer(written: [Note], played: [Note]) -> Bool {
 }
 
 // Whether `up` is the first time from `release` on at which the pedal has no hold.
-spec fn comes_up_at(presses: [Press], release: Int, up: Int) -> Bool {
+spec fn comes_up_at(pedallings: [Pedalling], release: Int, up: Int) -> Bool {
   release <= up
-    and not catches(presses, up)
-    and every time in release..up { catches(presses, time) }
+    and not catches(pedallings, up)
+    and every time in release..up { catches(pedallings, time) }
 }
 
-pub type Pedal { pub readonly presses: List<Press> = [] }
-  claim every press in @presses { press.down < press.up }
-  claim every j in 0..@presses.size {
-    every i in 0..j { @presses[i].up <= @presses[j].down }
+pub type Pedal { pub readonly pedallings: List<Pedalling> = [] }
+  claim every pedalling in @pedallings { pedalling.down < pedalling.up }
+  claim every j in 0..@pedallings.size {
+    every i in 0..j { @pedallings[i].up <= @pedallings[j].down }
   }
 
-// Presses that overlap are one, but one that starts just as the pedal comes up is a new one.
-pub fn Pedal.new(take written: List<Press>) -> Pedal {
-  claim every time: Int { catches(result.presses, time) == catches(old written, time) }
+// Pedallings that overlap are one, but one that starts just as the pedal comes up is a new one.
+pub fn Pedal.new(take written: List<Pedalling>) -> Pedal {
+  claim every time: Int {
+    catches(result.pedallings, time) == catches(old written, time)
+  }
 
-  written.sort_by_int(press => press.down)
-  var presses = List<Press>()
-  for done, press in written {
-    invariant every kept in presses {
+  written.sort_by_int(pedalling => pedalling.down)
+  var pedallings = List<Pedalling>()
+  for done, pedalling in written {
+    invariant every kept in pedallings {
       kept.down < kept.up and every later in written[done..] { kept.down <= later.down }
     }
 
-    invariant every time: Int { catches(presses, time) == catches(written[..done], time) }
+    invariant every time: Int { catches(pedallings, time) == catches(written[..done], time) }
 
-    if edit presses.last() is some(last) and press.down < last.up {
-      last.up = max(last.up, press.up)
-    } else if press.down < press.up {
-      presses.push(press)
+    if edit pedallings.last() is some(last) and pedalling.down < last.up {
+      last.up = max(last.up, pedalling.up)
+    } else if pedalling.down < pedalling.up {
+      pedallings.push(pedalling)
     }
   }
 
-  Pedal { presses }
+  Pedal { pedallings }
 }
 
-// The press that catches a release at `time`.
-pub fn Pedal.catching(self, time: Int) -> Press? {
-  claim (result is not none) == catches(@presses, time)
-  claim if result is some(press) { @presses.has(press) and press.down < time < press.up }
+// The pedalling that catches a release at `time`.
+pub fn Pedal.catching(self, time: Int) -> Pedalling? {
+  claim (result is not none) == catches(@pedallings, time)
+  claim if result is some(pedalling) {
+    @pedallings.has(pedalling) and pedalling.down < time < pedalling.up
+  }
 
-  press = try @presses.get(@presses.partition_point(press => press.up <= time))
-  if press.down < time { press } else { none }
+  pedalling = try @pedallings.get(@pedallings.partition_point(pedalling => pedalling.up <= time))
+  if pedalling.down < time { pedalling } else { none }
 }
 
 // When a key that's released at `time` comes up.
 pub fn Pedal.lets_go(self, time: Millis) -> Millis {
-  claim comes_up_at(@presses, time, result)
+  claim comes_up_at(@pedallings, time, result)
 
   @catching(time)?.up else time
 }
 
-// The parts of the presses that fall within a note.
-pub fn Pedal.during(self, note: Note) -> List<Press> {
-  later = @presses[@presses.partition_point(press => press.up <= note.start)..]
-  later[..later.partition_point(press => press.down < note.end)].map(press => Press {
-    down: max(press.down, note.start),
-    up: min(press.up, note.end),
-  })
+// The parts of the pedallings that fall within a note.
+pub fn Pedal.during(self, note: Note) -> List<Pedalling> {
+  later = @pedallings[@pedallings.partition_point(pedalling => pedalling.up <= note.start)..]
+  later[..later.partition_point(pedalling => pedalling.down < note.end)].map(
+    pedalling => Pedalling {
+      down: max(pedalling.down, note.start),
+      up: min(pedalling.up, note.end),
+    }
+  )
 }
 
 // Plays notes that all share one pedal.
-pub fn sustain(take notes: List<Note>, presses: List<Press>) -> Performance {
+pub fn sustain(take notes: List<Note>, pedallings: List<Pedalling>) -> Performance {
   claim only_holds_longer(old notes, result.notes)
 
   // A key is down from each strike until its release, and then for as long as the pedal holds it.
@@ -95,11 +101,11 @@ pub fn sustain(take notes: List<Note>, presses: List<Press>) -> Performance {
     is_down(result.notes, key, time) == any note in old notes {
       note.key == key
         and note.start <= time
-        and every since in note.end..time + 1 { catches(presses, since) }
+        and every since in note.end..time + 1 { catches(pedallings, since) }
     }
   }
 
-  pedal = Pedal(presses)
+  pedal = Pedal(pedallings)
   for edit note in notes { note.end = pedal.lets_go(note.end) }
   Performance(notes)
 }

@@ -8,7 +8,8 @@
 // It looks ahead as if the shaft ran at full speed, so drag can only leave it tape to spare.
 //
 // Keys move only on the grid, so a deadline is rounded down to it, and a wait is rounded up. A
-// key isn't lifted while a pedal would catch it, so its turn comes before that press, or after it.
+// key isn't lifted while a pedal would catch it, so its turn comes before the pedal goes down, or
+// once it's up.
 //
 // A note that's the only one short of tape looks further, for the lift that wins most (drone.stet).
 
@@ -243,8 +244,8 @@ fn Planner.take_turn(edit self, needs: [Need], times: [Int]) -> Int {
     } else if @try_lift(needs[at]) {
       @make_room_for(needs[at + 1..])
       return @next_release
-    } else if @grid.catching(needs[at].key, now) is some(press) {
-      look_again = min(look_again, press.up)
+    } else if @grid.catching(needs[at].key, now) is some(pedalling) {
+      look_again = min(look_again, pedalling.up)
     } else if @grid.next_barrier(needs[at].key, now) is some(barrier) {
       look_again = min(look_again, barrier)
     }
@@ -375,12 +376,12 @@ fn Planner.need(self, index: Size, best_release: Millis?) -> Need? {
   Need { note: index, key: note.key, earliest, latest, turn: max(min(whole_turn, share), @pace) }
 }
 
-// If a pedal would catch a lift at `due`, moves it to one end of that press.
+// If a pedal would catch a lift at `due`, moves it to one end of that pedalling.
 inline fn Planner.clear_of_pedal(self, index: Size, due: Int) -> Int {
   if @grid.pedals.is_empty() { return due }  // This is the planner's inner loop.
 
-  press = @grid.catching(@revision.notes[index].key, due) else return due
-  if @is_worth_lifting_at(index, press.down) { press.down } else { press.up }
+  pedalling = @grid.catching(@revision.notes[index].key, due) else return due
+  if @is_worth_lifting_at(index, pedalling.down) { pedalling.down } else { pedalling.up }
 }
 
 // An early lift has to win a quarter of a strip, or else enough to outlast the note or the pedal.
@@ -393,7 +394,9 @@ fn Planner.is_worth_lifting_at(self, index: Size, time: Millis) -> Bool {
   strip = @transport.voices[note.key].strip
   runs_out = now + strip.time_left()
   var wanted = min(@shortfall(index), strip.length / tape_per_milli / 4)
-  if @grid.catching(note.key, runs_out) is some(press) { wanted = min(wanted, press.up - runs_out) }
+  if @grid.catching(note.key, runs_out) is some(pedalling) {
+    wanted = min(wanted, pedalling.up - runs_out)
+  }
 
   // It wins the tape that's been used, and plays none while that rewinds.
   used = strip.position / tape_per_milli + time - now

@@ -1,7 +1,7 @@
 import random
 import ./mechanism { Spring }
 import ./model
-import ./pedal { Pedal, Press }
+import ./pedal { Pedal, Pedalling }
 import ./performance { Note }
 import ./playback
 import ./revision { Lift }
@@ -137,8 +137,8 @@ test "a chord is saved wherever a barrier falls, and no lift crosses it" {
 }
 
 // Every key has the same pedal.
-fn pedalled(presses: [(Millis, Millis)]) -> Grid {
-  Grid { pedals: List.filled(key_count, Pedal(presses.map(((down, up)) => Press { down, up }))) }
+fn pedalled(times: [(Millis, Millis)]) -> Grid {
+  Grid { pedals: List.filled(key_count, Pedal(times.map(((down, up)) => Pedalling { down, up }))) }
 }
 
 test "keys take their turns before a pedal would catch them" {

@@ -7,7 +7,7 @@
 must not panic
 
 import ./keys
-import ./pedal { Press }
+import ./pedal { Pedalling }
 import ./performance { Millis, Note, Performance, seconds }
 
 pub table Mistake | message: Str {
@@ -27,17 +27,17 @@ pub BadLine is Shown {
 type Seconds = Decimal(3)
 
 pub fn parse(text: [u8], with_pedal: Bool = false) -> Performance fails BadLine {
-  var notes = List<Note>(), presses = List<Press>(), number = 0
+  var notes = List<Note>(), pedallings = List<Pedalling>(), number = 0
   lines = (text.strip_prefix("\u{feff}") else text).replace("\r\n", "\n").replace("\r", "\n")
   for line in lines.split('\n') {
     number += 1
-    parse_line(line, edit notes, edit presses) catch mistake { fail BadLine { number, mistake } }
+    parse_line(line, edit notes, edit pedallings) catch mistake { fail BadLine { number, mistake } }
   }
 
-  if with_pedal { pedal.sustain(notes, presses) } else { Performance(notes) }
+  if with_pedal { pedal.sustain(notes, pedallings) } else { Performance(notes) }
 }
 
-fn parse_line(line: [u8], edit notes: List<Note>, edit presses: List<Press>) fails Mistake {
+fn parse_line(line: [u8], edit notes: List<Note>, edit pedallings: List<Pedalling>) fails Mistake {
   // A # inside a word is a sharp, so only one that starts a word starts a comment.
   var words = line.words().list()
   if words.find_where(word => word.starts_with("#")) is some(at) { words.truncate(at) }
@@ -49,7 +49,7 @@ fn parse_line(line: [u8], edit notes: List<Note>, edit presses: List<Press>) fai
   if end == start { fail :no_length }
   for word in words[2..] {
     if word == "pedal".bytes {
-      presses.push(Press { down: start, up: end })
+      pedallings.push(Pedalling { down: start, up: end })
     } else {
       key = keys.parse(word) else fail :bad_key
       notes.push(Note { key, start, end })
