@@ -6,6 +6,7 @@ import ./grid { Grid }
 import ./keys
 import ./links
 import ./midi
+import ./midi_reader
 import ./performance { Performance }
 import ./score
 import ./tapes { Tone }
@@ -41,7 +42,7 @@ pub fn Piece.grid(self, saves_midi: Bool) -> Grid {
 
 pub fn read_performance(path: Path, chosen: Choice) -> Piece {
   contents = io.read(path)
-  if not midi.is_midi(contents) and chosen.names_a_part() {
+  if not midi_reader.is_midi(contents) and chosen.names_a_part() {
     fail bad_input(path, "choosing a track or a channel needs a MIDI file")
   }
 
@@ -49,7 +50,7 @@ pub fn read_performance(path: Path, chosen: Choice) -> Piece {
 }
 
 fn parse_performance(contents: [u8], chosen: Choice) -> Piece {
-  if midi.is_midi(contents) {
+  if midi_reader.is_midi(contents) {
     :song(midi.parse(contents, chosen))
   } else {
     :text(score.parse(contents, chosen.with_pedal), chosen)

@@ -3,7 +3,8 @@
 import cursor
 import ./choice { Choice }
 import ./keys { Pitch }
-import ./midi { Channel, Song, Strike }
+import ./midi { Song, Strike }
+import ./midi_reader { Channel }
 import ./performance { Performance }
 import ./revision { Lift }
 
@@ -123,9 +124,9 @@ fn splice(track: [u8], added: [Movement]) -> List<u8> {
   var status_read = u8(0), status_written = u8(0)
   while not reader.is_at_end() {
     wait_at = reader.position()
-    due = tick + midi.read_number(edit reader)
+    due = tick + midi_reader.read_number(edit reader)
     message_at = reader.position()
-    event = midi.read_event(edit reader, edit status_read)
+    event = midi_reader.read_event(edit reader, edit status_read)
     message = track[message_at..reader.position()]
 
     first = next
