@@ -10,7 +10,9 @@ import ./tempo { TempoMap }
 pub data Grid {
   // A MIDI file has only the milliseconds of its ticks. A score has no tempo map, and has them all.
   tempo_map: TempoMap? = none,
-  // The times at which a key mustn't already be lifted, in order.
+  // A barrier is a time at which a key mustn't already be lifted. Where a song doubles a key, the
+  // note-off of one note can fall inside the other, and some note-offs would change what the saved
+  // file plays if they found their key up (midi_grid.stet). They're in order of key and then time.
   barriers: List<(Pitch, Millis)> = [],
   // For each key, when a pedal would catch its release. It's empty if there are no pedals to mind.
   pedals: List<Pedal> = [],

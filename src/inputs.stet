@@ -6,6 +6,7 @@ import ./grid { Grid }
 import ./keys
 import ./links
 import ./midi
+import ./midi_grid
 import ./midi_reader
 import ./performance { Performance }
 import ./score
@@ -36,7 +37,7 @@ pub fn Piece.chosen(self) -> Choice {
 pub fn Piece.grid(self, saves_midi: Bool) -> Grid {
   match self {
     :text(_, _) => Grid {}
-    :song(song) => if saves_midi { song.grid_with_pedals() } else { song.grid() }
+    :song(song) => midi_grid.of(song, keeps_pedals: saves_midi)
   }
 }
 

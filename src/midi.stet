@@ -3,11 +3,9 @@
 must not panic
 
 import ./choice { Choice }
-import ./grid { Grid }
-import ./keys { Pitch, key_count }
 import ./midi_reader { Channel, Extent, Place, Track, Unreadable }
 import ./pedal { Pedal, Pedalling }
-import ./performance { Millis, Note, Performance, max_millis }
+import ./performance { Millis, Note, Performance }
 import ./tempo { TempoMap }
 
 // The file can be read, but lacks the part that was chosen.
@@ -28,11 +26,12 @@ pub data Strike {
   channel: Channel,
   velocity: u8,
   note: Note,
+  covers_unreleased: Bool,  // An earlier strike of its key and channel is never released.
   held_until: Millis,
   follows_pedal: Bool,  // Its note-off comes after a pedal that goes down in the same millisecond.
 } where note.end <= held_until
 
-fn Strike.held(self) -> Note { Note { ..@note, end: @held_until } }
+pub fn Strike.held(self) -> Note { Note { ..@note, end: @held_until } }
 
 // A file, and the part of it that was chosen.
 pub type Song {
@@ -42,44 +41,13 @@ pub type Song {
   pub readonly chosen: Choice,
   pub readonly strikes: List<Strike>,  // Each track's are in order of release.
   pub readonly played: Performance,
-  pedals: Map<(Size, Channel), Pedal>,  // By track and channel.
+  pub readonly pedals: Map<(Size, Channel), Pedal>,  // By track and channel.
   // Where the pedal of a track and channel last goes down within a millisecond.
   pub readonly pedal_falls: Map<(Size, Channel, Millis), Place>,
-  barriers: List<(Pitch, Millis)>,
 }
   claim every strike in @strikes { @chosen.includes(strike.track, strike.channel) }
   claim pedal.only_holds_longer(@strikes.map(strike => strike.note), @played.notes)
   claim @chosen.with_pedal or every strike in @strikes { strike.held_until == strike.note.end }
-
-pub fn Song.grid(self) -> Grid { Grid { tempo_map: @tempo_map, barriers: @barriers } }
-
-// The grid for suggestions that go into the file itself, where its pedals act on them too.
-pub fn Song.grid_with_pedals(self) -> Grid {
-  if @pedals.is_empty() { return @grid() }
-
-  var caught = List.filled(key_count, List<Pedalling>()), barriers = @barriers
-  for place, strikes in @strikes.group_by(strike => (strike.track, strike.channel)) {
-    sustain = @pedals.get(place) else continue
-    for note in Performance(strikes.map(strike => strike.held())).notes {
-      caught[note.key].append(sustain.during(note))
-    }
-
-    for strike in strikes {
-      Note { key, end, .. } = strike.note
-
-      // If a lift had already released such a note, the pedal would have nothing to catch.
-      if strike.held_until > end { barriers.push((key, end)) }
-
-      // A player that takes events in order catches this one, so no release would free its key.
-      if strike.follows_pedal and end < max_millis {
-        caught[key].push(Pedalling { down: end - 1, up: sustain.lets_go(end + 1) })
-      }
-    }
-  }
-
-  barriers.sort()
-  Grid { tempo_map: @tempo_map, barriers, pedals: caught.map(pedallings => Pedal(pedallings)) }
-}
 
 pub fn parse(file: [u8], chosen: Choice = Choice {}) -> Song fails Unreadable | NoSuchPart {
   claim if succeeds { result.file == file and result.chosen == chosen }
@@ -91,7 +59,7 @@ pub fn parse(file: [u8], chosen: Choice = Choice {}) -> Song fails Unreadable | 
 
   tempo_map = TempoMap.of(ticks_per_beat, tracks.flat_map(track => track.tempos))
     else fail Unreadable.too_late
-  var strikes = List<Strike>(), barriers = List<(Pitch, Millis)>()
+  var strikes = List<Strike>()
   var pedals = Map<(Size, Channel), Pedal>(), pedal_falls = Map<(Size, Channel, Millis), Place>()
   for index, track in tracks {
     invariant chosen.with_pedal or pedals.is_empty()
@@ -127,21 +95,17 @@ pub fn parse(file: [u8], chosen: Choice = Choice {}) -> Song fails Unreadable | 
         channel: note.channel,
         velocity: note.velocity,
         note: Note { key: note.key, start, end },
+        covers_unreleased: note.covers_unreleased,
         held_until: max(let_go, end),
         follows_pedal: fall is some(place) and place.offset < note.release_offset,
       })
-
-      // If a lift had already released this note, its own release would go to that earlier strike,
-      // which would then be held until here.
-      if note.covers_unreleased { barriers.push((note.key, end)) }
     }
   }
 
   if strikes.is_empty() and chosen.names_a_part() { fail NoSuchPart.no_notes }
-  barriers.sort()
   played = Performance(strikes.map(strike => strike.held()))
   extents = tracks.map(track => track.extent)
-  Song { file, extents, tempo_map, chosen, strikes, played, pedals, pedal_falls, barriers }
+  Song { file, extents, tempo_map, chosen, strikes, played, pedals, pedal_falls }
 }
 
 fn pedal_of(track: Track, channel: Channel, tempo_map: TempoMap) -> Pedal fails Unreadable {

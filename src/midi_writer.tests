@@ -1,6 +1,7 @@
 import codec
 import random
 import ./choice { Channels, Choice, Tracks }
+import ./midi_grid
 import ./performance { max_millis }
 import ./planner
 import ./sketches { Stroke, from_hex, midi_file, note, performance_of, uniform }
@@ -63,7 +64,8 @@ test "a key isn't released while a player would hold a doubling note of it with 
 
   var machine = uniform(1000, spring: 4)
   machine.strip_lengths[60] = 100
-  lifts = planner.stagger(song.played, machine, 10, song.grid_with_pedals()).lifts
+  grid = midi_grid.of(song, keeps_pedals: true)
+  lifts = planner.stagger(song.played, machine, 10, grid).lifts
   expect lifts.map(lift => lift.release) == [wanted]
 }
 
@@ -100,7 +102,8 @@ test "bytes that mean nothing here are kept" {
 test "a release that's left in the file doesn't bring back a strike that was never released" {
   // Track 1 strikes C4 twice and releases it once, at 90 ms, while track 2 goes on holding it.
   song = midi.parse(midi_file(["00 903c01  00 3c02  12 3c00", "00 903c03  00 4004  1e ff2f00"]))
-  suggested = planner.stagger(song.played, uniform(100, spring: 1), 10, song.grid())
+  grid = midi_grid.of(song, keeps_pedals: false)
+  suggested = planner.stagger(song.played, uniform(100, spring: 1), 10, grid)
   expect suggested.lifts.any(lift => lift.key == 60)
   expect midi.parse(revise(song, suggested.lifts)).played.notes == suggested.performance().notes
 }
@@ -115,7 +118,8 @@ test "a doubling note that the pedal will catch isn't left released by a lift" {
     ]),
     chosen,
   )
-  suggested = planner.stagger(song.played, uniform(100, spring: 1), 10, song.grid_with_pedals())
+  grid = midi_grid.of(song, keeps_pedals: true)
+  suggested = planner.stagger(song.played, uniform(100, spring: 1), 10, grid)
   expect suggested.lifts.any(lift => lift.key == 60)
   expect reads_back(revise(song, suggested.lifts), chosen, suggested.performance())
 }
@@ -251,7 +255,8 @@ fn check_random_song(edit rng: random.Rng, with_pedal: Bool) {
   file = midi_file([hex[0], hex[1], hex[2]])
   song = midi.parse(file, chosen) catch midi.NoSuchPart(_) { return }
   machine = uniform(4 + rng.below(20), drag: 100, spring: 1 + rng.below(4))
-  suggested = planner.stagger(song.played, machine, 1 + rng.below(3), song.grid_with_pedals())
+  grid = midi_grid.of(song, keeps_pedals: true)
+  suggested = planner.stagger(song.played, machine, 1 + rng.below(3), grid)
   saved = revise(song, suggested.lifts)
   expect midi.parse(saved, chosen).played.notes == suggested.performance().notes
   expect saved == file or not suggested.lifts.is_empty()
