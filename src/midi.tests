@@ -1,4 +1,5 @@
 import ./choice { Channels, Tracks }
+import ./pedal { Pedalling }
 import ./sketches { is_down, midi_file, note }
 
 fn notes_in(tracks: [Str]) -> List<Note> { parse(midi_file(tracks)).played.notes }

@@ -6,7 +6,7 @@ import ./grid { Grid }
 import ./keys { Pitch, key_count }
 import ./midi { Song }
 import ./pedal { Pedal, Pedalling }
-import ./performance { Millis, Performance, max_millis }
+import ./performance { Millis, Performance }
 
 // `keeps_pedals` is for suggestions that go into the file itself, where its pedals act on them too.
 pub fn of(song: Song, keeps_pedals: Bool) -> Grid {
@@ -22,9 +22,7 @@ pub fn of(song: Song, keeps_pedals: Bool) -> Grid {
 // that a pedal catches would leave the pedal nothing to hold.
 fn barriers(song: Song, keeps_pedals: Bool) -> List<(Pitch, Millis)> {
   song.strikes
-    .filter(
-      strike => strike.covers_unreleased or (keeps_pedals and strike.held_until > strike.note.end)
-    )
+    .filter(strike => strike.covers_unreleased or (keeps_pedals and strike.hold is :until(_)))
     .map(strike => (strike.note.key, strike.note.end))
     .sorted()
 }
@@ -38,12 +36,9 @@ fn pedals_by_key(song: Song) -> List<Pedal> {
       caught[note.key].append(sustain.during(note))
     }
 
+    // While a sequencer holds one note of a key, releasing the others wouldn't free it.
     for strike in strikes {
-      // A player that takes events in order catches this one, so no release would free its key.
-      end = strike.note.end
-      if strike.follows_pedal and end < max_millis {
-        caught[strike.note.key].push(Pedalling { down: end - 1, up: sustain.lets_go(end + 1) })
-      }
+      if strike.hold is :in_sequencer(pedalling) { caught[strike.note.key].push(pedalling) }
     }
   }
 

@@ -27,7 +27,7 @@ pub data TickNote {
   velocity: u8,
   start: Size,
   end: Size? = none,
-  release_offset: Size = 0,         // Where its note-off is, if it has one.
+  off_offset: Size? = none,         // Where its note-off is, if it has one.
   covers_unreleased: Bool = false,  // An earlier strike of its key and channel is never released.
 }
 
@@ -41,6 +41,7 @@ pub data TickPedalling { down: Place, up: Size? = none }
 pub data Extent { start: Size, size: Size }
 
 pub data Track {
+  number: Size,  // Tracks count from 1.
   extent: Extent,
   notes: List<TickNote> = [],
   pedallings: Map<Channel, List<TickPedalling>> = Map(),
@@ -78,14 +79,14 @@ fn read_chunks(file: [u8]) -> (TicksPerBeat, List<Track>) {
     size = reader.be32()
     extent = Extent { start: reader.position(), size }
     body = reader.bytes(size)
-    if name == "MTrk".bytes { tracks.push(read_track(body, extent)) }
+    if name == "MTrk".bytes { tracks.push(read_track(body, tracks.size + 1, extent)) }
   }
 
   (ticks_per_beat, tracks)
 }
 
-fn read_track(body: [u8], extent: Extent) -> Track {
-  var reader = cursor.new(body), track = Track { extent }, running_status = u8(0)
+fn read_track(body: [u8], number: Size, extent: Extent) -> Track {
+  var reader = cursor.new(body), track = Track { number, extent }, running_status = u8(0)
   var unreleased = Map<(Channel, Pitch), List<TickNote>>()
   while not reader.is_at_end() {
     track.end = Size.of(track.end + read_number(edit reader)) else fail Unreadable.too_late
@@ -99,7 +100,7 @@ fn read_track(body: [u8], extent: Extent) -> Track {
         held.push(TickNote { channel, key, velocity, start: now })
       }
       :off(channel, key) => if unreleased.get_or_insert((channel, key), []).pop() is some(note) {
-        track.notes.push(TickNote { ..note, end: now, release_offset: offset })
+        track.notes.push(TickNote { ..note, end: now, off_offset: offset })
       }
       :pedal(channel, is_down) => {
         edit pedallings = track.pedallings.get_or_insert(channel, [])

@@ -94,7 +94,7 @@ fn movements_by_track(song: Song, lifts: [Lift]) -> List<List<Movement>> {
       release = Movement { tick, is_press: false, channel, key: note.key, velocity }
 
       // A player that takes events in order would catch it if it followed the pedal.
-      tracks[track - 1].push(match song.pedal_falls.get((track, channel, lift.release)) {
+      tracks[track - 1].push(match song.pedals.get((track, channel))?.fall_at(lift.release) {
         some(fall) => Movement { ..release, tick: fall.tick, ahead_of: fall.offset }
         none => release
       })
