@@ -1,8 +1,6 @@
 import random
-import ./mechanism { Spring }
 import ./model
 import ./pedal { Pedal, Pedalling }
-import ./performance { Note }
 import ./playback
 import ./revision { Lift }
 import ./sketches { Build, Stroke, is_down, machine_of, note, performance_of, uniform }

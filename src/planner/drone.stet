@@ -4,15 +4,45 @@
 // tune. So it looks back from where it would run out for a lift that really fits: on the grid,
 // clear of the pedal, and within one note of the tune. Its times are for a shaft at full speed.
 
-import ./grid { Grid }
-import ./lookahead { Company }
-import ./mechanism { Spring }
-import ./performance { Millis, Note, max_millis }
+part of planner
+
+// A drone whose lift isn't due yet. Its search can be long, so it isn't repeated at every event.
+data Wait { drone: Size, until: Int }
+
+// A lifted key doesn't count as company, so there's no drone while one is up.
+fn Planner.find_drone(self) -> Size? {
+  claim if result is some(index) { @down.has(index) }
+  claim never panics
+
+  if not @lifted.is_empty() { return none }
+
+  at = try @down.find_where(index => @shortfall(index) > 0)
+  if @down[at + 1..].any(index => @shortfall(index) > 0) { none } else { @down[at] }
+}
+
+fn Planner.drone(self, index: Size) -> Drone {
+  proved require @down.has(index)
+  claim never panics
+
+  note = @revision.notes[index]
+  strip = @transport.voices[note.key].strip
+  Drone {
+    note,
+    reserve: @reserved[note.key],
+    strip_length: strip.length / tape_per_milli,
+    runs_out: @transport.now + strip.time_left(),
+    earliest: max(@transport.now, note.start + @pace),
+    pace: @pace,
+    spring: @transport.spring,
+    grid: @grid,
+    company: @company,
+  }
+}
 
 // A time that may be after the end of the performance.
 type Later = Int where 0 <= it <= 3 * max_millis
 
-pub data Drone {
+data Drone {
   note: Note,
   reserve: Millis,  // The tape that it should end with.
   strip_length: Millis,
@@ -26,7 +56,7 @@ pub data Drone {
 
 // When the last of the best lifts begins. The best win all the tape that's wanted, or failing that
 // save the note, or win the most quarters of a strip.
-pub fn Drone.best_release(self) -> Millis? {
+fn Drone.best_release(self) -> Millis? {
   claim terminates
   claim never panics
 
@@ -44,7 +74,7 @@ pub fn Drone.best_release(self) -> Millis? {
 
 // When to press the key again if it's lifted now, given the usual time and the last possible one.
 // A lift never spoils the last chance to save the note, so it may be made longer, or refused.
-pub fn Drone.press_time(self, now: Millis, usual: Millis, last: Millis) -> Millis? {
+fn Drone.press_time(self, now: Millis, usual: Millis, last: Millis) -> Millis? {
   proved require now < usual <= last, @grid.has(usual), @grid.has(last)
   claim if result is some(press) { usual <= press <= last and @grid.has(press) }
   claim terminates

@@ -1,0 +1,95 @@
+// Finds whether a key can be lifted now: which key to keep down for it, and until when.
+
+part of planner
+
+// Returns false if the key is another's anchor, it has none that lasts through the shortest
+// lift, a pedal or a barrier is in the way, or it's a drone that has to wait for a better chance.
+fn Planner.try_lift(edit self, need: Need) -> Bool {
+  proved require @down.has(need.note) and @revision.notes[need.note].start < @transport.now
+  proved require @is_settled(), @grid.has(@transport.now)
+  claim @is_settled() and @transport.now == old @transport.now
+  claim every index in @down { (old @down).has(index) }
+  claim if result { @next_release > @transport.now } else { identical(self, old self) }
+  claim never panics
+  claim @revision.original == old @revision.original
+
+  if @lifted.any(lifted => lifted.anchor == need.note) { return false }
+
+  now = @transport.now
+  if @grid.catching(@revision.notes[need.note].key, now) is not none { return false }
+
+  others = @down.filter(index => @can_anchor(index, need.note))
+  anchor = @best_anchor(others, need.note) else return false
+  press = @press_time(need.note, anchor) else return false
+
+  @lift(need.note, anchor, press)
+  @next_release = now + @pace
+  @turn_ends = min(now + need.turn, press + @pace)
+  true
+}
+
+// When to press a key again if it's lifted now, or none if it can't be.
+fn Planner.press_time(self, lifting: Size, anchor: Size) -> Millis? {
+  proved require @down.has(lifting), @down.has(anchor)
+  claim never panics
+  claim if result is some(press) {
+    @transport.now + @pace <= press < min(@revision.notes[lifting].end, @revision.notes[anchor].end)
+      and @grid.has(press)
+  }
+
+  now = @transport.now
+  note = @revision.notes[lifting]
+  position = @transport.voices[note.key].strip.position
+  gap = @gap(lifting, position.ceil_div(tape_per_milli * @transport.spring))
+  too_late = min(@anchors_until(anchor), @grid.next_barrier(note.key, now) else note.end)
+  last_press = @grid.at_or_before(min(too_late - 1, note.end - @pace))
+  press = min(@grid.at_or_after(now + gap), last_press)
+  if press < now + @pace { return none }
+
+  if @find_drone() == lifting { @drone(lifting).press_time(now, press, last_press) } else { press }
+}
+
+// Which of the others to keep down while a note is lifted. It's usually the one that sounds
+// longest.
+fn Planner.best_anchor(self, others: [Size], lifting: Size) -> Size? {
+  proved require @down.has(lifting), every index in others { @down.has(index) }
+  claim never panics
+  claim if result is some(anchor) { others.has(anchor) }
+
+  chord = others.filter(index => @revision.are_in_one_chord(index, lifting))
+
+  // A key of its chord that has just come back can take over, but only from the next millisecond.
+  is_handing_over = @down.any(index => {
+    @revision.notes[index].start == @transport.now
+      and @revision.sources[index] != index
+      and @revision.are_in_one_chord(index, lifting)
+  })
+
+  if is_handing_over and chord.is_empty() { return none }
+
+  // If more of its chord will need lifts, the key has to be back before they've all run out.
+  first_press = @grid.at_or_after(@transport.now + @pace)
+  keeps_to_chord = chord.any(index => @shortfall(index) > 0 and @anchors_until(index) > first_press)
+
+  others.max_by(index => {
+    (keeps_to_chord and @revision.are_in_one_chord(index, lifting), @anchors_until(index))
+  })
+}
+
+// While a key of a chord is up, a second can be lifted only with a third as its anchor.
+fn Planner.can_anchor(self, anchor: Size, lifting: Size) -> Bool {
+  proved require @down.has(anchor), @down.has(lifting)
+  claim never panics
+
+  anchor != lifting
+    and @revision.notes[anchor].start < @transport.now
+    and @lifted.all(lifted => @revision.covers(anchor, lifting, lifted.rest))
+}
+
+// An anchor has to sound, unless every key that's down has run out.
+fn Planner.anchors_until(self, index: Size) -> Int {
+  note = @revision.notes[index]
+  if @transport.is_silent() { return note.end }
+
+  min(note.end, @transport.now + @transport.voices[note.key].strip.time_left())
+}
