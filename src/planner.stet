@@ -38,7 +38,7 @@ type Planner {
   reserved: [Millis; key_count] = [0; key_count],  // The tape that each key's note should end with.
   next_release: Int = 0,  // No key is lifted before this.
   turn_ends: Int = 0,  // Before this, a key is lifted only if it can't wait.
-  waiting: Wait? = none,
+  drone_wait: Wait? = none,
 }
   // The keys that are down on the transport are those of the notes in `down`.
   claim @down.all_distinct(index => index)
@@ -198,33 +198,41 @@ fn Planner.lift_if_due(edit self) -> Int {
   next_chance = @grid.at_or_after(now)
   if next_chance > now { return next_chance }
 
-  lone = @find_drone()
-  if @waiting is some(wait) and wait.drone == lone and wait.until > now { return wait.until }
+  if @find_drone() is some(index) { @lift_drone_if_due(index) } else { @take_turns() }
+}
 
-  needs = @needs(if lone is some(index) { @drone(index).best_release() } else { none })
-  times = @turn_times(needs)
-  if lone is some(index) {
-    @waiting = Wait { drone: index, until: times.first() else max_millis }
-  }
+// When to look again if nothing was lifted, and nothing is due before `time`.
+fn Planner.next_look(self, time: Int) -> Int {
+  // A key that has just gone down can be an anchor from the next millisecond.
+  now = @transport.now
+  if @down.any(index => @revision.notes[index].start == now) { now + 1 } else { time }
+}
 
-  @take_turn(needs, times)
+// Whether lifting a note now, until `press`, would keep the rules.
+spec fn Planner.may_lift(self, lifting: Size, anchor: Size, press: Int) -> Bool {
+  @down.has(lifting)
+    and @down.has(anchor)
+    and @can_anchor(anchor, lifting)
+    and (every lifted in @lifted { lifted.anchor != lifting })
+    and @transport.now < press < min(@revision.notes[lifting].end, @revision.notes[anchor].end)
+    and not @grid.is_caught(@revision.notes[lifting].key, @transport.now)
 }
 
 // Releases a note's key now, until `press`.
-fn Planner.lift(edit self, lifting: Size, anchor: Size, press: Millis) {
-  proved require @is_settled(), @down.has(lifting), @down.has(anchor), @can_anchor(anchor, lifting)
-  proved require every lifted in @lifted { lifted.anchor != lifting }
-  proved require @revision.notes[lifting].start < @transport.now < press
-  proved require press < @revision.notes[lifting].end, press < @revision.notes[anchor].end
+fn Planner.lift(edit self, need: Need, anchor: Size, press: Millis) {
+  proved require @is_settled(), @may_lift(need.note, anchor, press)
+  proved require @revision.notes[need.note].start < @transport.now
   proved require @grid.has(@transport.now), @grid.has(press)
-  proved require not @grid.is_caught(@revision.notes[lifting].key, @transport.now)
-  claim @is_settled() and @transport.now == old @transport.now
+  claim @is_settled() and @transport.now == old @transport.now and @next_release > @transport.now
   claim every index in @down { (old @down).has(index) }
   claim @revision.original == old @revision.original
   claim never panics
 
-  @revision.lift(lifting, anchor, @transport.now, press)
-  @transport.release(@revision.notes[lifting].key)
-  @down.retain(index => index != lifting)
+  now = @transport.now
+  @revision.lift(need.note, anchor, now, press)
+  @transport.release(@revision.notes[need.note].key)
+  @down.retain(index => index != need.note)
   @lifted.push(Lifted { rest: @revision.notes.size - 1, anchor })
+  @next_release = now + @pace
+  @turn_ends = min(now + need.turn, press + @pace)
 }

@@ -2,51 +2,35 @@
 
 part of planner
 
-// Returns false if the key is another's anchor, it has none that lasts through the shortest
-// lift, a pedal or a barrier is in the way, or it's a drone that has to wait for a better chance.
-fn Planner.try_lift(edit self, need: Need) -> Bool {
-  proved require @down.has(need.note) and @revision.notes[need.note].start < @transport.now
-  proved require @is_settled(), @grid.has(@transport.now)
-  claim @is_settled() and @transport.now == old @transport.now
-  claim every index in @down { (old @down).has(index) }
-  claim if result { @next_release > @transport.now } else { identical(self, old self) }
+// A lift that could begin now. `press` is when it has done its job, or as near to that as it can
+// get, and `last_press` is the latest that it could end.
+data Opening { anchor: Size, press: Millis, last_press: Millis }
+
+// Returns none if the key is another's anchor, it has none that lasts through the shortest lift, or
+// a pedal or a barrier is in the way.
+fn Planner.opening(self, lifting: Size) -> Opening? {
+  proved require @down.has(lifting)
   claim never panics
-  claim @revision.original == old @revision.original
-
-  if @lifted.any(lifted => lifted.anchor == need.note) { return false }
-
-  now = @transport.now
-  if @grid.catching(@revision.notes[need.note].key, now) is not none { return false }
-
-  others = @down.filter(index => @can_anchor(index, need.note))
-  anchor = @best_anchor(others, need.note) else return false
-  press = @press_time(need.note, anchor) else return false
-
-  @lift(need.note, anchor, press)
-  @next_release = now + @pace
-  @turn_ends = min(now + need.turn, press + @pace)
-  true
-}
-
-// When to press a key again if it's lifted now, or none if it can't be.
-fn Planner.press_time(self, lifting: Size, anchor: Size) -> Millis? {
-  proved require @down.has(lifting), @down.has(anchor)
-  claim never panics
-  claim if result is some(press) {
-    @transport.now + @pace <= press < min(@revision.notes[lifting].end, @revision.notes[anchor].end)
-      and @grid.has(press)
+  claim if result is some(opening) {
+    @may_lift(lifting, opening.anchor, opening.last_press)
+      and @transport.now + @pace <= opening.press <= opening.last_press
+      and @grid.has(opening.press)
+      and @grid.has(opening.last_press)
   }
+
+  if @lifted.any(lifted => lifted.anchor == lifting) { return none }
 
   now = @transport.now
   note = @revision.notes[lifting]
+  if @grid.catching(note.key, now) is not none { return none }
+
+  anchor = try @best_anchor(@down.filter(index => @can_anchor(index, lifting)), lifting)
   position = @transport.voices[note.key].strip.position
   gap = @gap(lifting, position.ceil_div(tape_per_milli * @transport.spring))
   too_late = min(@anchors_until(anchor), @grid.next_barrier(note.key, now) else note.end)
   last_press = @grid.at_or_before(min(too_late - 1, note.end - @pace))
   press = min(@grid.at_or_after(now + gap), last_press)
-  if press < now + @pace { return none }
-
-  if @find_drone() == lifting { @drone(lifting).press_time(now, press, last_press) } else { press }
+  if press < now + @pace { none } else { Opening { anchor, press, last_press } }
 }
 
 // Which of the others to keep down while a note is lifted. It's usually the one that sounds

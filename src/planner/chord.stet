@@ -7,42 +7,38 @@
 part of planner
 
 // Lifts the first key whose time has come and that has an anchor. Returns when to look again.
-fn Planner.take_turn(edit self, needs: [Need], times: [Int]) -> Int {
+fn Planner.take_turns(edit self) -> Int {
   proved require @is_settled() and @transport.now < max_millis
   proved require @transport.now == 0 or @grid.has(@transport.now)
-  proved require times.size == needs.size,
-    every at, need in needs {
-      @down.has(need.note) and times[at] > @revision.notes[need.note].start
-    }
-
+  claim terminates
   claim never panics
   claim @is_settled() and result > @transport.now and @transport.now == old @transport.now
   claim every index in @down { (old @down).has(index) }
   claim @revision.original == old @revision.original
 
   now = @transport.now
+  needs = @needs()
   var look_again = max_millis
-  for at, due in times {
+  for at, due in @turn_times(needs) {
     invariant identical(self, old self) and look_again > now
 
+    need = needs[at]
     if due > now {
       look_again = min(look_again, due)
-    } else if @try_lift(needs[at]) {
+    } else if @opening(need.note) is some(opening) {
+      @lift(need, opening.anchor, opening.press)
       @make_room_for(needs[at + 1..])
       return @next_release
-    } else if @grid.catching(needs[at].key, now) is some(pedalling) {
-      look_again = min(look_again, pedalling.up)
-    } else if @grid.next_barrier(needs[at].key, now) is some(barrier) {
-      look_again = min(look_again, barrier)
+    } else {
+      look_again = min(look_again, @past_obstacle(need.key))
     }
   }
 
-  // A key that has just gone down can be an anchor from the next millisecond.
-  if @down.any(index => @revision.notes[index].start == now) { now + 1 } else { look_again }
+  @next_look(look_again)
 }
 
 // The most urgent comes first.
-fn Planner.needs(self, best_release: Millis?) -> List<Need> {
+fn Planner.needs(self) -> List<Need> {
   claim result.size <= key_count
   claim every need in result {
     @down.has(need.note) and need.earliest > @revision.notes[need.note].start
@@ -52,7 +48,7 @@ fn Planner.needs(self, best_release: Millis?) -> List<Need> {
   claim never panics
 
   proof pigeonhole_in_range(@down, index => @revision.notes[index].key, 0, key_count)
-  @down.filter_map(index => @need(index, best_release)).sorted_by(need => need.latest)
+  @down.filter_map(index => @need(index, @runs_out(index))).sorted_by(need => need.latest)
 }
 
 // When to lift each key, so that its turn is over before the next one's has to begin.
@@ -66,8 +62,7 @@ fn Planner.turn_times(self, needs: [Need]) -> List<Int> {
     invariant next_turn >= -2 * max_millis * (needs.size - at)
 
     next_turn = @turn_before(need, next_turn)
-    soonest = max(max(need.earliest, @next_release), min(@turn_ends, need.latest))
-    times[at] = max(next_turn, soonest)
+    times[at] = @when_ready(need, next_turn)
   }
 
   times
@@ -82,10 +77,7 @@ fn Planner.turn_before(self, need: Need, end: Int) -> Int {
   // A turn is a gap, and then a pause for the player.
   gap = need.turn - @pace
   due = min(need.latest, @grid.at_or_before(@grid.at_or_before(end - @pace) - gap))
-  start = min(due, @clear_of_pedal(need.note, due))
-
-  barrier = @grid.next_barrier(need.key, start) else return start
-  min(start, @grid.at_or_before(@grid.at_or_before(barrier - 1) - max(gap, @pace)))
+  @clear_of_barrier(need, min(due, @clear_of_pedal(need.note, due)))
 }
 
 // If the keys that are waiting haven't time for whole turns, shortens this one to an equal share.

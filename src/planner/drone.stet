@@ -20,6 +20,38 @@ fn Planner.find_drone(self) -> Size? {
   if @down[at + 1..].any(index => @shortfall(index) > 0) { none } else { @down[at] }
 }
 
+// Lifts the drone if its time has come. Returns when to look again.
+fn Planner.lift_drone_if_due(edit self, lone: Size) -> Int {
+  proved require @down.has(lone)
+  proved require @is_settled() and @transport.now < max_millis
+  proved require @transport.now == 0 or @grid.has(@transport.now)
+  claim terminates
+  claim never panics
+  claim @is_settled() and result > @transport.now and @transport.now == old @transport.now
+  claim every index in @down { (old @down).has(index) }
+  claim @revision.original == old @revision.original
+
+  now = @transport.now
+  if @drone_wait is some(wait) and wait.drone == lone and wait.until > now { return wait.until }
+
+  need = @need(lone, @drone(lone).best_release() else @runs_out(lone)) else {
+    @drone_wait = Wait { drone: lone, until: max_millis }
+    return @next_look(max_millis)
+  }
+
+  due = @when_ready(need, @clear_of_barrier(need, need.latest))
+  @drone_wait = Wait { drone: lone, until: due }
+  if due > now { return @next_look(due) }
+
+  if @opening(lone) is some(opening)
+      and @drone(lone).press_time(now, opening.press, opening.last_press) is some(press) {
+    @lift(need, opening.anchor, press)
+    return @next_release
+  }
+
+  @next_look(@past_obstacle(need.key))
+}
+
 fn Planner.drone(self, index: Size) -> Drone {
   proved require @down.has(index)
   claim never panics

@@ -8,8 +8,9 @@ data Need { note: Size, key: Pitch, earliest: Millis, latest: Deadline, turn: Pa
 // A deadline may have passed before the performance began.
 type Deadline = Int where -max_millis <= it <= max_millis
 
-// A note is lifted by the time that it runs out, or if it's a drone, by its best release.
-fn Planner.need(self, index: Size, best_release: Millis?) -> Need? {
+// `lift_by` is the last time that's of any use. Returns none if the note has tape enough, or no
+// time for a lift.
+fn Planner.need(self, index: Size, lift_by: Later) -> Need? {
   proved require @down.has(index)
   claim never panics
   claim if result is some(need) {
@@ -26,7 +27,6 @@ fn Planner.need(self, index: Size, best_release: Millis?) -> Need? {
   if earliest + @pace > last_press { return none }
 
   // The key has to be back down before the last of the others comes up, if there's time for that.
-  lift_by = if best_release is some(best) { Int(best) } else { now + strip.time_left() }
   alone_at = @company.lasts_until(note.key, min(lift_by, last_press - @pace))
   in_company = @grid.at_or_before(alone_at - 1)
   back_by = if earliest + @pace <= in_company { min(in_company, last_press) } else { last_press }
@@ -42,6 +42,15 @@ fn Planner.need(self, index: Size, best_release: Millis?) -> Need? {
   whole_turn = @gap(index, (used + latest - now).ceil_div(@transport.spring)) + @pace
   share = strip.length / tape_per_milli / @down.size
   Need { note: index, key: note.key, earliest, latest, turn: max(min(whole_turn, share), @pace) }
+}
+
+// Puts a lift off from `time` until the player is ready for it.
+fn Planner.when_ready(self, need: Need, time: Int) -> Int {
+  max(max(time, need.earliest), max(@next_release, min(@turn_ends, need.latest)))
+}
+
+fn Planner.runs_out(self, index: Size) -> Later {
+  @transport.now + @transport.voices[@revision.notes[index].key].strip.time_left()
 }
 
 // How many milliseconds of tape the note lacks.

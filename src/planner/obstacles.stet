@@ -29,3 +29,16 @@ fn Planner.is_worth_lifting_at(self, index: Size, time: Millis) -> Bool {
   used = strip.position / tape_per_milli + time - now
   used + max(used / @transport.spring, @pace) >= wanted
 }
+
+// Brings a turn forward from `start`, if its key wouldn't be back down before the next barrier.
+fn Planner.clear_of_barrier(self, need: Need, start: Int) -> Int {
+  barrier = @grid.next_barrier(need.key, start) else return start
+  gap = max(need.turn - @pace, @pace)
+  min(start, @grid.at_or_before(@grid.at_or_before(barrier - 1) - gap))
+}
+
+// When a key that can't be lifted now will be past the pedal or the barrier that may be in its way.
+fn Planner.past_obstacle(self, key: Pitch) -> Millis {
+  now = @transport.now
+  @grid.catching(key, now)?.up else @grid.next_barrier(key, now) else max_millis
+}
