@@ -35,6 +35,9 @@ pub fn Company.lasts_until(self, key: Pitch, time: Int) -> Millis {
   if best.key == key { best.other_end } else { best.end }
 }
 
+// A quarter of a strip is the planner's measure of a useful amount of tape.
+pub fn quarters_of(strip_length: Millis, count: u8 = 1) -> Int { strip_length * count / 4 }
+
 // For each note, how many milliseconds of tape it should leave for the next notes on its key,
 // because they come too soon for the spring. A quarter of a strip is the most that's kept, which
 // gives a long note time to wait for a lift of its own.
@@ -52,7 +55,8 @@ pub fn reserves(notes: [Note], machine: Machine) -> List<Millis> {
 
     if following[note.key] is some(at) {
       next = notes[at]
-      wanted = min(next.end - next.start + reserved[at], machine.strip_lengths[note.key] / 4)
+      wanted =
+        min(next.end - next.start + reserved[at], quarters_of(machine.strip_lengths[note.key]))
       reserved[index] = max(wanted - (next.start - note.end) * machine.spring, 0)
     }
 

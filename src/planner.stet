@@ -5,17 +5,17 @@
 // choices are made in planner/:
 // - chord.stet gives turns to the notes that are short of tape.
 // - drone.stet takes over while only one is, and searches for the lift that wins most.
-// - Both use needs.stet for a note's deadline, obstacles.stet to keep clear of the pedal and of
-//   barriers, and anchors.stet for the key to keep holding.
+// - Both use held.stet for a note's tape, needs.stet for its deadline, obstacles.stet to keep clear
+//   of the pedal and of barriers, and anchors.stet for the key to keep holding.
 //
 // It looks ahead as if the shaft ran at full speed, so drag can only leave it tape to spare. Keys
 // move only on the grid, so a deadline is rounded down to it, and a wait is rounded up.
 
-part planner/anchors, planner/chord, planner/drone, planner/needs, planner/obstacles
+part planner/anchors, planner/chord, planner/drone, planner/held, planner/needs, planner/obstacles
 
 import ./grid { Grid }
 import ./keys { Pitch, key_count }
-import ./lookahead { Company }
+import ./lookahead { Company, quarters_of }
 import ./mechanism { Spring, tape_per_milli }
 import ./performance { Millis, Note, Performance, max_millis }
 import ./playback

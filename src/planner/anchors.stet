@@ -21,15 +21,12 @@ fn Planner.opening(self, lifting: Size) -> Opening? {
   if @lifted.any(lifted => lifted.anchor == lifting) { return none }
 
   now = @transport.now
-  note = @revision.notes[lifting]
-  if @grid.catching(note.key, now) is not none { return none }
+  held = @held(lifting)
+  if @grid.catching(held.note.key, now) is not none { return none }
 
   anchor = try @best_anchor(@down.filter(index => @can_anchor(index, lifting)), lifting)
-  position = @transport.voices[note.key].strip.position
-  gap = @gap(lifting, position.ceil_div(tape_per_milli * @transport.spring))
-  too_late = min(@anchors_until(anchor), @grid.next_barrier(note.key, now) else note.end)
-  last_press = @grid.at_or_before(min(too_late - 1, note.end - @pace))
-  press = min(@grid.at_or_after(now + gap), last_press)
+  last_press = held.last_press(now, @anchors_until(anchor))
+  press = min(@grid.at_or_after(now + held.gap_from(now)), last_press)
   if press < now + @pace { none } else { Opening { anchor, press, last_press } }
 }
 
@@ -53,7 +50,8 @@ fn Planner.best_anchor(self, others: [Size], lifting: Size) -> Size? {
 
   // If more of its chord will need lifts, the key has to be back before they've all run out.
   first_press = @grid.at_or_after(@transport.now + @pace)
-  keeps_to_chord = chord.any(index => @shortfall(index) > 0 and @anchors_until(index) > first_press)
+  keeps_to_chord =
+    chord.any(index => @held(index).shortfall() > 0 and @anchors_until(index) > first_press)
 
   others.max_by(index => {
     (keeps_to_chord and @revision.are_in_one_chord(index, lifting), @anchors_until(index))
@@ -72,8 +70,6 @@ fn Planner.can_anchor(self, anchor: Size, lifting: Size) -> Bool {
 
 // An anchor has to sound, unless every key that's down has run out.
 fn Planner.anchors_until(self, index: Size) -> Int {
-  note = @revision.notes[index]
-  if @transport.is_silent() { return note.end }
-
-  min(note.end, @transport.now + @transport.voices[note.key].strip.time_left())
+  held = @held(index)
+  if @transport.is_silent() { held.note.end } else { min(held.note.end, held.runs_out) }
 }

@@ -48,7 +48,7 @@ fn Planner.needs(self) -> List<Need> {
   claim never panics
 
   proof pigeonhole_in_range(@down, index => @revision.notes[index].key, 0, key_count)
-  @down.filter_map(index => @need(index, @runs_out(index))).sorted_by(need => need.latest)
+  @down.filter_map(index => @need(index, @held(index).runs_out)).sorted_by(need => need.latest)
 }
 
 // When to lift each key, so that its turn is over before the next one's has to begin.
@@ -74,7 +74,6 @@ fn Planner.turn_before(self, need: Need, end: Int) -> Int {
   claim result >= min(end, 0) - 2 * max_millis
   claim never panics
 
-  // A turn is a gap, and then a pause for the player.
   gap = need.turn - @pace
   due = min(need.latest, @grid.at_or_before(@grid.at_or_before(end - @pace) - gap))
   @clear_of_barrier(need, min(due, @clear_of_pedal(need.note, due)))

@@ -1,8 +1,8 @@
-// Chooses when to lift a drone, which is a note that's short of tape while no other is.
+// Plans for a drone, which is a note that's short of tape while no other is.
 //
 // The keys of a long chord can anchor each other at any time, but a drone has only the notes of a
 // tune. So it looks back from where it would run out for a lift that really fits: on the grid,
-// clear of the pedal, and within one note of the tune. Its times are for a shaft at full speed.
+// clear of the pedal, and within one note of the tune.
 
 part of planner
 
@@ -16,8 +16,8 @@ fn Planner.find_drone(self) -> Size? {
 
   if not @lifted.is_empty() { return none }
 
-  at = try @down.find_where(index => @shortfall(index) > 0)
-  if @down[at + 1..].any(index => @shortfall(index) > 0) { none } else { @down[at] }
+  at = try @down.find_where(index => @held(index).shortfall() > 0)
+  if @down[at + 1..].any(index => @held(index).shortfall() > 0) { none } else { @down[at] }
 }
 
 // Lifts the drone if its time has come. Returns when to look again.
@@ -34,7 +34,7 @@ fn Planner.lift_drone_if_due(edit self, lone: Size) -> Int {
   now = @transport.now
   if @drone_wait is some(wait) and wait.drone == lone and wait.until > now { return wait.until }
 
-  need = @need(lone, @drone(lone).best_release() else @runs_out(lone)) else {
+  need = @need(lone, @held(lone).best_release()) else {
     @drone_wait = Wait { drone: lone, until: max_millis }
     return @next_look(max_millis)
   }
@@ -44,7 +44,7 @@ fn Planner.lift_drone_if_due(edit self, lone: Size) -> Int {
   if due > now { return @next_look(due) }
 
   if @opening(lone) is some(opening)
-      and @drone(lone).press_time(now, opening.press, opening.last_press) is some(press) {
+      and @held(lone).saving_press(now, opening.press, opening.last_press) is some(press) {
     @lift(need, opening.anchor, press)
     return @next_release
   }
@@ -52,61 +52,40 @@ fn Planner.lift_drone_if_due(edit self, lone: Size) -> Int {
   @next_look(@past_obstacle(need.key))
 }
 
-fn Planner.drone(self, index: Size) -> Drone {
-  proved require @down.has(index)
-  claim never panics
-
-  note = @revision.notes[index]
-  strip = @transport.voices[note.key].strip
-  Drone {
-    note,
-    reserve: @reserved[note.key],
-    strip_length: strip.length / tape_per_milli,
-    runs_out: @transport.now + strip.time_left(),
-    earliest: max(@transport.now, note.start + @pace),
-    pace: @pace,
-    spring: @transport.spring,
-    grid: @grid,
-    company: @company,
-  }
-}
-
-// A time that may be after the end of the performance.
-type Later = Int where 0 <= it <= 3 * max_millis
-
-data Drone {
-  note: Note,
-  reserve: Millis,  // The tape that it should end with.
-  strip_length: Millis,
-  runs_out: Later,
-  earliest: Later,  // It isn't lifted before this.
-  pace: Millis,
-  spring: Spring,
-  grid: read Grid,
-  company: read Company,
-}
-
-// When the last of the best lifts begins. The best win all the tape that's wanted, or failing that
-// save the note, or win the most quarters of a strip.
-fn Drone.best_release(self) -> Millis? {
+// When the last of the best lifts begins, or when the tape runs out if none is worth making.
+fn Held.best_release(self) -> Later {
   claim terminates
   claim never panics
 
-  wanted = @note.end + @reserve
-  quarters = [1, 2, 3].map(count => @runs_out + count * @strip_length / 4)
-
-  // A smaller win is worth a lift ahead of the pedal only if the tape then outlasts it.
-  least = @grid.catching(@note.key, @runs_out)?.up else (@runs_out + 1)
-  for aim in reverse (quarters + [wanted, @note.end, least]).sorted() {
-    if @runs_out < aim <= wanted and @last_release(aim) is some(release) { return release }
+  for aim in reverse @aims() {
+    if @runs_out < aim <= @wanted_until() and @last_release(aim) is some(release) { return release }
   }
 
-  none
+  @runs_out
+}
+
+// How long a lift might make the tape last, in order. A chord only asks whether a lift is worth
+// making, but a drone chooses among its few chances, so it has more aims: to win more quarters of a
+// strip, and to save the note without its reserve.
+fn Held.aims(self) -> List<Int> {
+  var aims: List<Int> = copy @worthwhile_aims()[..]
+  aims.extend([
+    @runs_out + quarters_of(@strip_length, 2),
+    @runs_out + quarters_of(@strip_length, 3),
+  ])
+  aims.push(@note.end)
+
+  // Any win will do, unless it would leave the tape to run out under the same pedal.
+  if @grid.catching(@note.key, @runs_out) is none { aims.push(@runs_out + 1) }
+
+  aims.sort()
+  aims.dedup()
+  aims
 }
 
 // When to press the key again if it's lifted now, given the usual time and the last possible one.
 // A lift never spoils the last chance to save the note, so it may be made longer, or refused.
-fn Drone.press_time(self, now: Millis, usual: Millis, last: Millis) -> Millis? {
+fn Held.saving_press(self, now: Millis, usual: Millis, last: Millis) -> Millis? {
   proved require now < usual <= last, @grid.has(usual), @grid.has(last)
   claim if result is some(press) { usual <= press <= last and @grid.has(press) }
   claim terminates
@@ -125,19 +104,19 @@ fn Drone.press_time(self, now: Millis, usual: Millis, last: Millis) -> Millis? {
   min(@grid.at_or_after(usual + longer), last)
 }
 
-fn Drone.is_saved(self) -> Bool { @runs_out >= @note.end }
+fn Held.is_saved(self) -> Bool { @runs_out >= @note.end }
 
 // Whether it needs at most one more lift.
-fn Drone.can_be_saved(self) -> Bool { @is_saved() or @last_release(@note.end) is not none }
+fn Held.can_be_saved(self) -> Bool { @is_saved() or @last_release(@note.end) is not none }
 
 // A millisecond up wins what the spring rewinds, and the tape that would have been played.
-fn Drone.after_lift(self, release: Millis, press: Millis) -> Drone {
+fn Held.after_lift(self, release: Millis, press: Millis) -> Held {
   runs_out = min(@runs_out + (press - release) * (@spring + 1), press + @strip_length)
-  Drone { ..self, runs_out, earliest: press + @pace }
+  Held { ..self, runs_out, earliest: press + @pace }
 }
 
 // The last time to begin a lift that makes the tape last until `aim`.
-fn Drone.last_release(self, aim: Later) -> Millis? {
+fn Held.last_release(self, aim: Later) -> Millis? {
   claim terminates
 
   gap = max((aim - @runs_out).ceil_div(@spring + 1), @pace)
@@ -156,18 +135,11 @@ fn Drone.last_release(self, aim: Later) -> Millis? {
     }
 
     // An earlier release never allows a later press, so none of those that are skipped would fit.
-    press = @last_press(release)
+    press = @last_press(release, @company.lasts_until(@note.key, release))
     if press < first_press { break }
     if release + gap <= press { return release }
     release = @grid.at_or_before(press - gap)
   }
 
   none
-}
-
-// The latest that the key could be pressed again, if it were released at this time.
-fn Drone.last_press(self, release: Int) -> Int {
-  alone_at = @company.lasts_until(@note.key, release)
-  too_late = min(alone_at, @grid.next_barrier(@note.key, release) else @note.end)
-  @grid.at_or_before(min(too_late - 1, @note.end - @pace))
 }

@@ -17,51 +17,36 @@ fn Planner.need(self, index: Size, lift_by: Later) -> Need? {
     need.note == index and need.earliest > @revision.notes[index].start
   }
 
-  if @shortfall(index) <= 0 { return none }
+  held = @held(index)
+  if held.shortfall() <= 0 { return none }
 
-  note = @revision.notes[index]
-  strip = @transport.voices[note.key].strip
-  now = @transport.now
-  earliest = @grid.at_or_after(max(now, note.start + @pace))
-  last_press = @grid.at_or_before(note.end - @pace)
+  earliest = @grid.at_or_after(held.earliest)
+  last_press = held.last_press_before(held.note.end)
   if earliest + @pace > last_press { return none }
 
-  // The key has to be back down before the last of the others comes up, if there's time for that.
-  alone_at = @company.lasts_until(note.key, min(lift_by, last_press - @pace))
-  in_company = @grid.at_or_before(alone_at - 1)
-  back_by = if earliest + @pace <= in_company { min(in_company, last_press) } else { last_press }
-
-  // A lift that ends at `back_by` also keeps the tape from being played in the meantime.
-  used = strip.position.ceil_div(tape_per_milli)
-  until_home = (used + back_by - now).ceil_div(@transport.spring + 1)
-  due = @grid.at_or_before(min(lift_by, back_by - @gap(index, until_home)))
-  latest = @clear_of_pedal(index, due)
+  latest = @clear_of_pedal(index, held.deadline(lift_by, earliest, last_press))
   if latest + @pace > last_press { return none }
 
-  // Lifts overlap only if there are too many keys to take whole turns within one strip's length.
-  whole_turn = @gap(index, (used + latest - now).ceil_div(@transport.spring)) + @pace
-  share = strip.length / tape_per_milli / @down.size
-  Need { note: index, key: note.key, earliest, latest, turn: max(min(whole_turn, share), @pace) }
+  Need { note: index, key: held.note.key, earliest, latest, turn: held.turn(latest, @down.size) }
+}
+
+// The last release that gives the key its whole gap. It has to be back down before the last of the
+// others comes up, if there's time for that.
+fn Held.deadline(self, lift_by: Int, earliest: Int, last_press: Int) -> Int {
+  alone_at = @company.lasts_until(@note.key, min(lift_by, last_press - @pace))
+  in_company = @last_press_before(alone_at)
+  back_by = if earliest + @pace <= in_company { in_company } else { last_press }
+  @grid.at_or_before(min(lift_by, back_by - @gap_until(back_by)))
+}
+
+// A turn is a gap, and then a pause for the player. It's cut short, so that lifts overlap, only if
+// there are too many keys to take whole turns within one strip's length.
+fn Held.turn(self, release: Int, keys_down: Size) -> Int {
+  share = @strip_length / keys_down
+  max(min(@gap_from(release) + @pace, share), @pace)
 }
 
 // Puts a lift off from `time` until the player is ready for it.
 fn Planner.when_ready(self, need: Need, time: Int) -> Int {
   max(max(time, need.earliest), max(@next_release, min(@turn_ends, need.latest)))
-}
-
-fn Planner.runs_out(self, index: Size) -> Later {
-  @transport.now + @transport.voices[@revision.notes[index].key].strip.time_left()
-}
-
-// How many milliseconds of tape the note lacks.
-fn Planner.shortfall(self, index: Size) -> Int {
-  note = @revision.notes[index]
-  wanted = note.end - @transport.now + @reserved[note.key]
-  wanted - @transport.voices[note.key].strip.time_left()
-}
-
-// How long a key should be up: until it has enough tape, or until its tape is home.
-fn Planner.gap(self, index: Size, until_home: Int) -> Int {
-  until_enough = @shortfall(index).ceil_div(@transport.spring + 1)
-  max(min(until_enough, until_home), @pace)
 }

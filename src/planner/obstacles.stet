@@ -11,23 +11,25 @@ inline fn Planner.clear_of_pedal(self, index: Size, due: Int) -> Int {
   if @is_worth_lifting_at(index, pedalling.down) { pedalling.down } else { pedalling.up }
 }
 
-// An early lift has to win a quarter of a strip, or else enough to outlast the note or the pedal.
+// A lift ahead of the pedal is worth making if the tape then lasts until any of these times: as
+// long as is wanted, a quarter of a strip longer than it would have, or until the pedal comes up.
 // Otherwise a chord that's pedalled just after it's struck would stutter, and still be cut.
+fn Held.worthwhile_aims(self) -> [Int; 3] {
+  pedal_up = @grid.catching(@note.key, @runs_out)?.up else @wanted_until()
+  [@wanted_until(), @runs_out + quarters_of(@strip_length), pedal_up]
+}
+
+// This is an estimate, which takes it that an anchor will last until the tape is home, as the keys
+// of a chord do for each other. A drone can't count on that, so it first searches for a lift that
+// really reaches an aim (drone.stet).
 fn Planner.is_worth_lifting_at(self, index: Size, time: Millis) -> Bool {
-  note = @revision.notes[index]
-  now = @transport.now
-  if time < max(now, note.start + @pace) { return false }
+  held = @held(index)
+  if time < held.earliest { return false }
 
-  strip = @transport.voices[note.key].strip
-  runs_out = now + strip.time_left()
-  var wanted = min(@shortfall(index), strip.length / tape_per_milli / 4)
-  if @grid.catching(note.key, runs_out) is some(pedalling) {
-    wanted = min(wanted, pedalling.up - runs_out)
-  }
-
-  // It wins the tape that's been used, and plays none while that rewinds.
-  used = strip.position / tape_per_milli + time - now
-  used + max(used / @transport.spring, @pace) >= wanted
+  // It wins the whole milliseconds of tape that have been used, and plays none while those rewind.
+  used = @transport.voices[held.note.key].strip.position / tape_per_milli + time - @transport.now
+  lasts_until = held.runs_out + used + max(used / held.spring, @pace)
+  held.worthwhile_aims().any(aim => aim <= lasts_until)
 }
 
 // Brings a turn forward from `start`, if its key wouldn't be back down before the next barrier.
