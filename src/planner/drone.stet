@@ -75,7 +75,7 @@ fn Held.aims(self) -> List<Int> {
   ])
   aims.push(@note.end)
 
-  // Any win will do, unless it would leave the tape to run out under the same pedal.
+  // If no pedal is down as the tape runs out, any win will do.
   if @grid.catching(@note.key, @runs_out) is none { aims.push(@runs_out + 1) }
 
   aims.sort()

@@ -1,4 +1,5 @@
-// Works out by when a note that's short of tape has to be lifted, and how long its turn is.
+// Works out by when a note that's short of tape has to be lifted, and how long its turn is. This
+// is the planner's inner loop, so it's inline.
 
 part of planner
 
@@ -10,7 +11,7 @@ type Deadline = Int where -max_millis <= it <= max_millis
 
 // `lift_by` is the last time that's of any use. Returns none if the note has tape enough, or no
 // time for a lift.
-fn Planner.need(self, index: Size, lift_by: Later) -> Need? {
+inline fn Planner.need(self, index: Size, lift_by: Later) -> Need? {
   proved require @down.has(index)
   claim never panics
   claim if result is some(need) {
@@ -32,7 +33,7 @@ fn Planner.need(self, index: Size, lift_by: Later) -> Need? {
 
 // The last release that gives the key its whole gap. It has to be back down before the last of the
 // others comes up, if there's time for that.
-fn Held.deadline(self, lift_by: Int, earliest: Int, last_press: Int) -> Int {
+inline fn Held.deadline(self, lift_by: Int, earliest: Int, last_press: Int) -> Int {
   alone_at = @company.lasts_until(@note.key, min(lift_by, last_press - @pace))
   in_company = @last_press_before(alone_at)
   back_by = if earliest + @pace <= in_company { in_company } else { last_press }
@@ -41,7 +42,7 @@ fn Held.deadline(self, lift_by: Int, earliest: Int, last_press: Int) -> Int {
 
 // A turn is a gap, and then a pause for the player. It's cut short, so that lifts overlap, only if
 // there are too many keys to take whole turns within one strip's length.
-fn Held.turn(self, release: Int, keys_down: Size) -> Int {
+inline fn Held.turn(self, release: Int, keys_down: Size) -> Int {
   share = @strip_length / keys_down
   max(min(@gap_from(release) + @pace, share), @pace)
 }

@@ -33,7 +33,7 @@ fn Planner.is_worth_lifting_at(self, index: Size, time: Millis) -> Bool {
 }
 
 // Brings a turn forward from `start`, if its key wouldn't be back down before the next barrier.
-fn Planner.clear_of_barrier(self, need: Need, start: Int) -> Int {
+inline fn Planner.clear_of_barrier(self, need: Need, start: Int) -> Int {
   barrier = @grid.next_barrier(need.key, start) else return start
   gap = max(need.turn - @pace, @pace)
   min(start, @grid.at_or_before(@grid.at_or_before(barrier - 1) - gap))
