@@ -1,14 +1,21 @@
 # tapestrip
 
-Plays an invented keyboard that has a short strip of tape under every key. One shaft pulls all the
-strips and slows as more are engaged, a strip goes silent when it runs out, and a spring takes time
-to bring it back. You supply a performance and some tones. The tool makes the sound, lists the notes
-that were cut short, and suggests staggered releases that let long chords go on.
+tapestrip plays an invented keyboard that has a short strip of tape under every key. One shaft pulls
+all the strips and slows as more are engaged, a strip goes silent when it runs out, and a spring
+takes time to bring it back.
+
+You supply a performance and some tones. The tool makes the sound, lists the notes that were cut
+short, and suggests staggered releases that let long chords go on.
 
 ## Try it
 
-    stet build -o tmp/tapestrip
-    python3 examples/make_tones.py tmp/tones
+You need Stet and Python 3. From the top of this project, build the program and make some tones:
+
+    $ stet build -o tmp/tapestrip
+    $ python3 examples/make_tones.py tmp/tones
+
+The example hymn holds its chords for longer than a strip's eight seconds. `cuts` lists the notes
+that run out of tape, with their times in seconds:
 
     $ tmp/tapestrip cuts examples/hymn.txt tmp/tones
     4 notes cut short:
@@ -17,6 +24,10 @@ that were cut short, and suggests staggered releases that let long chords go on.
     G3     0.000     8.043    12.000  3.957
     E4     0.000     8.043    12.000  3.957
     C3    12.100    13.708    19.100  5.392
+
+`stagger` suggests when to release a key and press it again, so that its tape can rewind while you
+hold another. It then lists the notes that would still be cut. With `-o`, it also saves the
+performance with those releases in it:
 
     $ tmp/tapestrip stagger examples/hymn.txt tmp/tones -o tmp/staggered.txt
     4 releases suggested:
@@ -28,13 +39,15 @@ that were cut short, and suggests staggered releases that let long chords go on.
 
     No notes cut short.
 
+`render` makes the sound, as a 48 kHz, 16-bit mono WAV file:
+
     $ tmp/tapestrip render tmp/staggered.txt tmp/tones -o tmp/hymn.wav
     No notes cut short.
 
-`stagger` ends with the notes that would still be cut if you followed it. The key to keep holding is
-one that sounds, unless every key that's down has run out. `render` writes 48 kHz, 16-bit mono, and
-takes about half a second for an hour of ten-note chords on four cores. The exit code is 1 if a file
-can't be used or lacks the chosen part, and 2 for a wrong command line.
+An hour of ten-note chords takes about half a second to render on four cores. The exit code is 1 if
+a file can't be used or lacks the chosen part, and 2 for a wrong command line.
+
+## Options
 
 | Option | Default | Meaning |
 |-|-|-|
@@ -91,80 +104,55 @@ if your fingers held every key, so lift the pedal for each one, or it will catch
 
 ## Back to your sequencer
 
+To stagger tracks 2 and 3 of your own MIDI file, and save the result as MIDI, run:
+
     tmp/tapestrip stagger song.mid tmp/tones --track 2,3 -o song2.mid
 
 Only the chosen notes are played, and with both `--track` and `--channel` a note has to match both.
 `stagger` saves MIDI if the output's name ends in .mid or .midi, and otherwise a score of that part.
 
 From a MIDI performance you get your own file, with a note-off and a note-on added for each
-suggestion, in every chosen track and channel that holds the key. Suggestions fall on the file's
-ticks, so very coarse ticks can leave a note cut. From a score you get a format 0 file in which a
-tick is a millisecond.
+suggestion, in every chosen track and channel that holds the key. With no suggestions, it's an exact
+copy. Suggestions fall on the file's ticks, so very coarse ticks can leave a note cut. From a score
+you get a format 0 file in which a tick is a millisecond.
 
-## How far it's checked
+## What's proved, and what's only tested
 
-Proved, for every input:
-- **The strips move as src/motion.stet says.** That's a short model, which moves every strip every
-  millisecond. So a key that's pressed during rewinding starts from where the spring has brought its
-  tape, whatever the other keys did meanwhile. More strips never make the shaft faster or stop it,
-  and one strip runs at full speed.
-- **Every note that runs out of tape is listed,** once and with the time when it did, and no other
-  note is. That holds for all three commands, up to the list that's handed over for printing.
-- **No strip is played beyond either end.** What the mixer adds for a strip is exactly a faded,
-  linear interpolation of the samples that are on it, with silence after the last. If the tone goes
-  on, as with `--strip`, its next sample is loaded along with the last, and is dropped unheard.
-- **Suggestions keep every pitch.** Each note starts and ends as you played it, its key is up in
-  between just for the listed releases, and no key is down where it wasn't before. With `--pedal`,
-  a note ends when the pedal lets it go.
-- **Suggestions never release all the notes of a chord together.** If you struck two notes within
-  50 ms of each other, suggestions have both up at once only while a third, struck within 50 ms of
-  both, is down. Whenever you were holding a key, some key is still held. The key to keep holding is
-  another key, and it's down from before the release until the press. These two rules hold of the
-  notes that go to be saved, and of those that are replayed to find what's still cut.
-- **The pedal only holds keys longer.** Each note that was read is still struck at its time and is
-  down for at least as long, and nothing else is struck. In a score, a released key stays down for
-  exactly as long as the pedal holds it. For MIDI, which pedal holds a note, and until when, is only
-  tested.
-- **Suggestions fall on a MIDI file's ticks, and if it's saved with its pedals, release no key that
-  a pedal would catch.** The proved part is that the planner keeps to the ticks and the pedal times
-  that it's given. Giving it those of your file is only tested.
-- **The events to add to your song are all in the chosen tracks and channels.** Putting them among
-  the file's bytes is only tested.
-- The notes that were read are put in order with no overlap on a key, and the same keys are down.
-- Decoding a WAV file, a MIDI file or a score can't crash, and nor can finding cuts, planning
-  releases or mixing a stretch of sound, unless memory runs out. The planner always finishes.
-- No file is written until the standard library has said that it isn't the performance, and either
-  is a pipe or isn't in the folder of tones. That doesn't cover another program that moves files in
-  the meantime.
+The proofs about the music start from the notes, pedals and ticks that were read, and end with
+what's handed over to be printed or saved.
 
-Checked on every save: **tapestrip reads a saved MIDI file back, with the same options, as exactly
-the notes that `stagger` described.** So it has the same cuts, and its chosen part keeps the rules
-above on pitches and chords. It's proved that `stagger` saves no MIDI without this check. If it ever
-failed, the program would stop and write nothing. That it passes is tested on random songs, with
-pedals, doubled notes and keys that are struck twice or never released.
+### Proved for every input
+- **The strips move as the short model in src/motion.stet says.** A key that's pressed while it
+  rewinds starts from where its tape has reached. More strips never speed up the shaft or stop it.
+- **No strip is played beyond either end.** Its sound is a faded interpolation of its own samples.
+- **Every note that runs out of tape is listed,** once and with the right time, and no other is.
+- **Suggestions keep every pitch.** Each note starts and ends as it was played, and its key is up in
+  between just for the listed releases.
+- **Suggestions never release all the notes of a chord together,** whether that's all the keys that
+  are down or those struck within 50 ms. The key to keep holding is down for the whole gap.
+- **Suggestions fall on the ticks, and avoid the pedals, that the planner is given.** The events to
+  add to your song are all in the chosen tracks and channels.
+- **The pedal only holds keys longer.** In a score, a released key stays down for exactly as long as
+  the pedal holds it.
+- **Decoding a file, finding cuts, planning and mixing a stretch of sound can't crash** unless
+  memory runs out. The planner always finishes.
+- **Nothing is written until its path has been checked** against your performance and your tones.
 
-Checked as it runs, and tested at the extremes: that a tone's rate and size fit the fixed point, and
-that the sound fits a WAV file.
+### Checked each time it runs
+- A MIDI file is saved only if it reads back as exactly the notes that `stagger` described.
+- A tone has to fit the fixed-point arithmetic, and the sound has to fit a WAV file.
 
-Only tested:
-- The rest of the sound: choosing a tone and its pitch, that the sum of the strips doesn't wrap, the
-  volume, and writing every stretch in order. It's compared with a floating-point model, and its
-  pitch is measured.
-- That the planner saves long chords and keeps to `--pace`, and that the key to keep holding still
-  has tape, unless no key that's down has. Then one is released as soon as it can be. A planner that
-  suggested nothing would pass the proofs. This one is greedy, so it may miss a way to save a chord,
-  or a note that needs several releases.
-- That a lone long note, under a tune that has tape enough, is saved whenever one allowed release
-  would save it at full speed. That's compared with trying every release.
-- That with `--pedal`, each release that's added to your song frees its key for a player that takes
-  a track's events in order. Without `--pedal`, your pedal may catch it.
-- That saving your song keeps every event at its tick and in its order, adds only the suggestions
-  with their notes' velocities, and is an exact copy if there are none.
-- Reading files and options correctly, which includes finding the chosen notes, the pedals and the
-  tempos, the order of the lists, and turning them and the revised score into text.
-- That without `--pedal`, a pedal changes no answer.
-- That a tone that's a link out of its folder is refused in one line. One kind still gets a longer
-  message. If you name the folder by a relative link such as `alias`, and C4.wav is linked to
-  /elsewhere/alias/C3.wav while your folder has a C3.wav too, only trying to read it can tell.
-- That the checks of the output's path see through links, that a pipe gets just what a file would,
-  and that Ctrl-C leaves no unfinished file.
+### Only tested
+- **That the suggestions help** is only tested, since a planner that suggested nothing would pass
+  the proofs. The tests check that it saves long chords and lone long notes, keeps to `--pace`, and
+  has you hold a key that still sounds, if any does. It's greedy, so it may miss a way to save a
+  chord, or a note that needs several releases.
+- **Reading and printing** are tested. That covers the options, the lists, scores, the tones and
+  links to them, and a MIDI file's chosen notes, tempos and pedals, with what each pedal holds.
+- **Saving your song** is tested on random songs. They read back correctly, keep their own events,
+  and gain only the suggestions. With `--pedal`, no added release is caught by the pedal of its
+  track and channel. Without it, a pedal changes no answer, so it may catch one.
+- **The rest of the sound** is compared with a floating-point model. That covers the choice of tone,
+  its pitch, the sum of the strips and the volume.
+- **The output file** is tested with links, pipes and Ctrl-C. The check of its path doesn't cover
+  another program that moves files in the meantime.
